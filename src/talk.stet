@@ -1,0 +1,51 @@
+// Handles one connection: it reads each line, parses it, and sends the reply.
+import net
+import tasks
+import server/listener
+import ./command
+
+const max_line_size = 1024
+
+pub const options: listener.Options = listener.Options {
+  shutdown_timeout: 4s,
+  limits: tasks.Limits { cpu: :per_slice(10s), memory: 1 << 20 },
+}
+
+pub fn handle_connection(edit connection: listener.Connection) {
+  loop {
+    connection.mark_idle()  // A shutdown doesn't wait for a connection that is between requests.
+    line = connection.read_line(max_line_size).utf8_lossy()
+    if line.is_blank() { continue }
+
+    request = command.parse(line) catch error {
+      match error {
+        // The client may be speaking some other protocol, so nothing more of its input is run.
+        :unknown_command => return connection.send("error unknown_command try help\n")
+        :bad_argument(reason) => connection.send("error bad_argument {reason}\n")
+      }
+
+      continue
+    }
+
+    match request {
+      :help => {
+        for usage in command.help.lines() { connection.send("usage {usage}\n") }
+        connection.send("ok\n")
+      }
+      :quit => return connection.send("ok\n")
+    }
+  }
+}
+
+// The listener calls this whenever a connection ends, unless handle_connection returned normally.
+pub fn send_goodbye(socket: net.Conn, reason: listener.EndReason) {
+  cause = match reason {
+    :full => "server_full"
+    :draining => "shutting_down"
+    :idle => "idle"
+    :too_long => "line_too_long"
+    :stopped(_) | :closed | :aborted => return
+  }
+
+  _ = Net.write(socket, "bye {cause}\n")
+}

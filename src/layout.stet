@@ -1,0 +1,189 @@
+// Lays out the directions to shoot: one straight down, rows from the floor to the ceiling with one
+// on the horizon, and one straight up.
+//
+// A frame's *core* is what's left of it after half of the overlap is trimmed from each edge. The
+// cores cover the sphere with no holes, so wherever two meet, both frames carry on past the seam by
+// half of the overlap. Each row covers a band of pitch, and the two single frames cover the caps.
+import ./angle { Direction, Pitch, Yaw, degree, full_turn, half_turn, quarter_turn, tolerance }
+import ./optics { View }
+
+pub type FieldOfView = Int where degree <= it <= 179 * degree
+pub type Overlap = Int where 0 <= it <= 99  // in percent
+
+pub data Framing { width: FieldOfView, height: FieldOfView, overlap: Overlap }
+
+fn Framing.core(self) -> View {
+  claim 200 * result.half_width <= @width * (100 - @overlap)
+  claim 200 * result.half_height <= @height * (100 - @overlap)
+
+  View {
+    half_width: @width * (100 - @overlap) / 200,
+    half_height: @height * (100 - @overlap) / 200,
+  }
+}
+
+// The radius of the cap that a frame covers when it points at a pole.
+fn cap_radius(core: View) -> Int { min(core.half_width, core.half_height) - tolerance }
+
+type Columns = Int where 1 <= it <= full_turn
+
+pub data Row { pitch: Pitch, columns: Columns }
+
+fn Row.yaw(self, column: Int) -> Yaw {
+  require 0 <= column < @columns
+
+  column * full_turn / @columns
+}
+
+// Whether each of a row's frames is at most `step` from the next, all the way around.
+spec fn steps_at_most(row: Row, step: Int) -> Bool {
+  row.yaw(0) + full_turn - row.yaw(row.columns - 1) <= step
+    and every column in 1..row.columns { row.yaw(column) - row.yaw(column - 1) <= step }
+}
+
+pub type Layout { framing: Framing, half_band: Int, pub readonly rows: List<Row> }
+  // The rows run from straight down to straight up.
+  claim @rows.size >= 3
+  claim @rows[0].pitch == -quarter_turn and @rows[@rows.size - 1].pitch == quarter_turn
+  claim every i in 1..@rows.size { @rows[i - 1].pitch < @rows[i].pitch }
+
+  // Neighboring rows overlap as requested, even if each is off by the tolerance.
+  claim every i in 1..@rows.size {
+    100 * (@rows[i].pitch - @rows[i - 1].pitch + 2 * tolerance)
+      <= (100 - @framing.overlap) * @framing.height
+  }
+
+  // The bands meet each other and the caps.
+  claim every i in 2..@rows.size - 1 { @rows[i].pitch - @rows[i - 1].pitch <= 2 * @half_band }
+  claim @rows[1].pitch - @half_band <= cap_radius(@framing.core()) - quarter_turn
+  claim @rows[@rows.size - 2].pitch + @half_band >= quarter_turn - cap_radius(@framing.core())
+
+  // The cores of a row's frames meet across its whole band, even if each is off by the tolerance.
+  claim every i in 1..@rows.size - 1 {
+    steps_at_most(
+      @rows[i],
+      2 * (@framing.core().yaw_reach(@rows[i].pitch.abs(), @half_band) - tolerance),
+    )
+  }
+
+  // Rows thin out toward the ceiling and the floor.
+  claim every i in 1..@rows.size {
+    if @rows[i].pitch > 0 {
+      @rows[i].columns <= @rows[i - 1].columns
+    } else {
+      @rows[i].columns >= @rows[i - 1].columns
+    }
+  }
+
+// How much of the core's height a band may take, in percent. With a wide lens, more rows can need
+// fewer frames, because they use less of the sagging corners.
+const band_shares = [100, 95, 90, 80, 70, 60, 50]
+
+// Returns the smallest layout that it finds, or none if that has more than `max_directions`.
+pub fn lay_out(framing: Framing, max_directions: Size) -> Layout? {
+  claim if result is some(layout) { layout.framing == framing }
+
+  core = framing.core()
+  if cap_radius(core) <= 0 { return none }
+
+  var best: Layout? = none, limit: Int = max_directions
+  for share in band_shares {
+    invariant if best is some(layout) { layout.framing == framing }
+
+    half_band = ((core.half_height - tolerance) * share).ceil_div(100)
+    levels = ((quarter_turn - cap_radius(core)) / half_band + 1) / 2
+    layout = with_levels(framing, levels, limit) else continue
+    limit = layout.direction_count() - 1
+    best = layout
+  }
+
+  best
+}
+
+// Lays out `levels` rows on each side of the horizon's. Returns none if they can't cover the
+// sphere with `max_directions` frames.
+fn with_levels(framing: Framing, levels: Int, max_directions: Int) -> Layout? {
+  require 0 <= levels <= quarter_turn
+  claim if result is some(layout) { layout.framing == framing }
+
+  core = framing.core()
+  cap_edge = quarter_turn - cap_radius(core)
+  half_band = cap_edge / (2 * levels + 1) + 1
+  if cap_edge >= quarter_turn or half_band < 2 or half_band + tolerance > core.half_height {
+    return none
+  }
+
+  upper =
+    try upper_rows(core, level_pitches(levels, cap_edge, half_band), half_band, max_directions)
+  rows = List.filled_by(2 * levels + 3, i => mirrored_row(upper, i - levels - 1))
+  Layout { framing, half_band, rows }
+}
+
+// Splits the pitches within `cap_edge` of the horizon into equal bands, and returns the middles of
+// the horizon's band and those above it.
+fn level_pitches(levels: Int, cap_edge: Int, half_band: Int) -> List<Pitch> {
+  proved require 0 <= levels and cap_edge < quarter_turn
+  proved require half_band == cap_edge / (2 * levels + 1) + 1 and half_band >= 2
+  claim result.size == levels + 1 and result[0] == 0
+  claim every i in 1..result.size { 0 < result[i] - result[i - 1] <= 2 * half_band }
+  claim every pitch in result { 0 <= pitch < quarter_turn }
+  claim result[levels] + half_band >= cap_edge
+
+  List.filled_by(levels + 1, level => 2 * level * cap_edge / (2 * levels + 1))
+}
+
+// Gives the row at each pitch enough columns to cover its band, and no fewer than the row above it.
+// Returns none if the whole layout would have more than `max_directions`.
+fn upper_rows(core: View, pitches: [Pitch], half_band: Int, max_directions: Int) -> List<Row>? {
+  claim if result is some(rows) {
+    rows.size == pitches.size
+      and every i in 0..rows.size {
+        rows[i].pitch == pitches[i]
+          and closes(rows[i].columns, core.yaw_reach(pitches[i], half_band) - tolerance)
+      }
+      and every i in 1..rows.size { rows[i].columns <= rows[i - 1].columns }
+  }
+
+  var rows = List.filled(pitches.size, Row { pitch: 0, columns: 1 })
+  var columns: Columns = 1, total = 2
+  for level, pitch in reverse pitches {
+    invariant rows.size == pitches.size
+    invariant every i in level..rows.size {
+      rows[i].pitch == pitches[i]
+        and rows[i].columns <= columns
+        and closes(rows[i].columns, core.yaw_reach(pitches[i], half_band) - tolerance)
+    }
+
+    invariant every i in level + 1..rows.size { rows[i].columns <= rows[i - 1].columns }
+
+    reach = core.yaw_reach(pitch, half_band) - tolerance
+    if reach <= 0 { return none }
+
+    columns = max(columns, half_turn.ceil_div(reach))
+    total += if level == 0 { columns } else { 2 * columns }
+    if total > max_directions { return none }
+    rows[level] = Row { pitch, columns }
+  }
+
+  rows
+}
+
+// Whether that many frames, which each reach so far to both sides, are enough for a full turn.
+spec fn closes(columns: Int, reach: Int) -> Bool { columns * reach >= half_turn }
+
+// Returns the row that is `level` rows above the horizon's, or below it if that's negative.
+fn mirrored_row(upper: [Row], level: Int) -> Row {
+  row = upper.get(level.abs()) else Row { pitch: quarter_turn, columns: 1 }
+  Row { ..row, pitch: if level < 0 { -row.pitch } else { row.pitch } }
+}
+
+fn Layout.direction_count(self) -> Int { @rows.sum(row => row.columns) }
+
+// Lists the directions in the order that they're shot. Yaw and pitch only ever go forward, which
+// keeps the gears' slack taken up.
+pub fn Layout.directions(self) -> List<Direction> {
+  @rows.flat_map(row => List.filled_by(row.columns, column => Direction {
+    yaw: row.yaw(column),
+    pitch: row.pitch,
+  }))
+}

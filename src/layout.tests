@@ -1,0 +1,110 @@
+// These tests check layouts with vectors of their own, and use nothing of optics.stet.
+import random
+
+data Vector { x: F64, y: F64, z: F64 }
+
+fn Vector.dot(self, other: Vector) -> F64 { @x * other.x + @y * other.y + @z * other.z }
+
+fn toward(yaw: F64, pitch: F64) -> Vector {
+  (around, up) = (yaw.to_radians(), pitch.to_radians())
+  Vector { x: up.cos() * around.cos(), y: up.cos() * around.sin(), z: up.sin() }
+}
+
+data Picture { ahead: Vector, right: Vector, up: Vector }
+
+// The frame is aimed as badly as the tolerance allows, to one side or the other.
+fn picture(direction: Direction, edit rng: random.Rng) -> Picture {
+  yaw = F64(direction.yaw + tolerance * (2 * rng.below(2) - 1)) / 1000.0
+  pitch = F64(direction.pitch + tolerance * (2 * rng.below(2) - 1)) / 1000.0
+  Picture {
+    ahead: toward(yaw, pitch),
+    right: toward(yaw + 90.0, 0.0),
+    up: toward(yaw, pitch + 90.0),
+  }
+}
+
+// The angle between the centers of neighbors that overlap by exactly the requested amount.
+fn spacing(field: Int, overlap: Int) -> F64 { (F64(field * (100 - overlap)) / 1.0e5).to_radians() }
+
+fn expect_covered(framing: Framing, layout: Layout) {
+  var rng = random.new(7), pictures = List<Picture>()
+  for direction in layout.directions() { pictures.push(picture(direction, edit rng)) }
+  across = (spacing(framing.width, framing.overlap) / 2.0).tan()
+  upward = (spacing(framing.height, framing.overlap) / 2.0).tan()
+
+  // A hole would open at a corner between frames, so those are tried as well as random points.
+  var points = List<Vector>()
+  for _ in 0..200 {
+    points.push(toward(360.0 * rng.float(), 180.0 * rng.float() - 90.0))
+  }
+
+  for row in layout.rows[1..layout.rows.size - 1] {
+    for column in [0, row.columns / 3, row.columns - 1] {
+      yaw = (F64(column) + 0.5) * 360.0 / F64(row.columns)
+      for edge in [-layout.half_band, 0, layout.half_band] {
+        points.push(toward(yaw, F64(row.pitch + edge) / 1000.0))
+      }
+    }
+  }
+
+  for point in points {
+    expect pictures.any(each_picture => {
+      depth = point.dot(each_picture.ahead)
+      point.dot(each_picture.right).abs() <= depth * across
+        and point.dot(each_picture.up).abs() <= depth * upward
+    })
+  }
+}
+
+fn expect_neighbors_overlap(framing: Framing, layout: Layout) {
+  var rng = random.new(7)
+  directions = layout.directions()
+  for row in layout.rows[1..layout.rows.size - 1] {
+    ring = directions.filter(direction => direction.pitch == row.pitch)
+    expect ring.size == row.columns
+    for i, direction in ring {
+      here = picture(direction, edit rng)
+      next = picture(ring[(i + 1) % ring.size], edit rng)
+      expect here.ahead.dot(next.ahead).acos() <= spacing(framing.width, framing.overlap)
+    }
+  }
+}
+
+fn framing_of(width: Int, height: Int, overlap: Int) -> Framing {
+  Framing { width: width * degree, height: height * degree, overlap }
+}
+
+fn columns_of(framing: Framing) -> List<Int>? {
+  (try lay_out(framing, 20_000)).rows.map(row => row.columns)
+}
+
+test "rows thin out toward the ceiling and the floor" {
+  expect columns_of(framing_of(53, 74, 25)) == [1, 9, 10, 9, 1]
+  expect columns_of(framing_of(40, 27, 30)) == [1, 5, 8, 11, 12, 13, 13, 13, 12, 11, 8, 5, 1]
+}
+
+test "real and extreme lenses cover the room with the requested overlap" {
+  (width, height) = each((114, 81), (81, 114), (53, 74), (40, 27), (179, 179), (179, 6), (6, 179))
+  framing = framing_of(width, height, each(0, 10, 25, 60))
+  layout = lay_out(framing, 20_000) else panic("that isn't too many")
+  expect_covered(framing, layout)
+  expect_neighbors_overlap(framing, layout)
+}
+
+test "any lens covers the room with the requested overlap" (framing: Framing) {
+  if lay_out(framing, 2000) is some(layout) {
+    expect layout.directions().size <= 2000
+    expect_covered(framing, layout)
+    expect_neighbors_overlap(framing, layout)
+  } else {
+    // The sphere is only 1,650 squares of 5 degrees. A core's area says less than its shorter side,
+    // since a long, thin frame soon leaves its band.
+    expect min(framing.width, framing.height) * (100 - framing.overlap) / 100 < 5 * degree
+  }
+}
+
+test "the limit on directions is exact" {
+  expect lay_out(framing_of(53, 74, 25), 30) is not none
+  expect lay_out(framing_of(53, 74, 25), 29) is none
+  expect lay_out(framing_of(1, 1, each(0, 95, 99)), 20_000) is none
+}

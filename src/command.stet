@@ -1,29 +1,94 @@
-// Reads a client's line as a command.
+// Reads a client's line as a command. Every number's range is checked here.
+import ./layout { FieldOfView, Framing, Overlap }
+import ./plan { Bracket, Exposure, ShutterTime }
 
-pub type Command = help | quit
+pub type Command = plan(Framing, Bracket) | shots | help | quit
 
 pub type ParseError = unknown_command | bad_argument(Text)
 
 pub const help = """
+  plan fov=WIDTHxHEIGHT overlap=PERCENT exposures=SECONDS,...
+  shots
   help
   quit
   """
+
+type Thousandths = Decimal(3)
+type Millionths = Decimal(6)
 
 pub fn parse(line: Str) -> Command fails ParseError {
   words = line.words().list()
   verb = words.first() else fail ParseError.unknown_command
   arguments = words[1..]
   match verb {
+    "plan" => parse_plan(arguments)
+    "shots" => without_arguments(:shots, arguments)
     "help" => without_arguments(:help, arguments)
     "quit" => without_arguments(:quit, arguments)
     else => fail ParseError.unknown_command
   }
 }
 
+fn bad(reason: Str) -> ParseError { :bad_argument(reason) }
+
 fn without_arguments(take command: Command, arguments: [Str]) -> Command fails ParseError {
-  if not arguments.is_empty() {
-    fail ParseError.bad_argument("this command takes no arguments")
+  if not arguments.is_empty() { fail bad("this command takes no arguments") }
+  command
+}
+
+// Reads arguments of the form NAME=VALUE, which may come in any order.
+fn named_values(arguments: [Str], names: [Str]) -> Map<Text, Text> fails ParseError {
+  var values = Map<Text, Text>()
+  for argument in arguments {
+    (name, value) = argument.cut('=')
+    if not names.has(name) { fail bad("the names are {names.join(", ")}") }
+    if values.has(name) { fail bad("{name} is given twice") }
+    values[name] = value else fail bad("{name} needs =VALUE")
   }
 
-  command
+  values
+}
+
+fn parse_plan(arguments: [Str]) -> Command fails ParseError {
+  values = named_values(arguments, ["fov", "overlap", "exposures"])
+  (width, height) = parse_field_of_view(values.get("fov") else fail bad("fov is missing"))
+    else fail bad("fov is WIDTHxHEIGHT, each from 1 to 179 degrees, with up to 3 decimals")
+  overlap = parse_overlap(values.get("overlap") else fail bad("overlap is missing"))
+    else fail bad("overlap is a whole percentage from 0 to 99")
+  exposures = parse_bracket(values.get("exposures") else fail bad("exposures is missing"))
+  :plan(Framing { width, height, overlap }, exposures)
+}
+
+fn parse_angle(text: Str) -> Int? { (try Thousandths.read(text)).units }
+
+fn parse_field_of_view(text: Str) -> (FieldOfView, FieldOfView)? {
+  (width, height) = text.cut('x')
+  (try FieldOfView.of(try parse_angle(width)), try FieldOfView.of(try parse_angle(try height)))
+}
+
+fn parse_overlap(text: Str) -> Overlap? { Overlap.of(try text.to_int()) }
+
+fn parse_bracket(text: Str) -> Bracket fails ParseError {
+  var exposures = List<Exposure>()
+  for label in text.split(',') {
+    time = parse_shutter_time(label)
+      else fail bad("an exposure is from 0.000001 to 600 seconds, such as 1/60 or 0.5")
+    if exposures.any(other => other.time == time) { fail bad("an exposure is given twice") }
+    exposures.push(Exposure { label, time })
+  }
+
+  Bracket.of(exposures) else fail bad("there are too many exposures")
+}
+
+fn parse_shutter_time(text: Str) -> ShutterTime? {
+  (top, bottom) = text.cut('/')
+  seconds = if bottom is some(digits) {
+    divisor = try digits.to_int()
+    if divisor <= 0 { return none }
+    try Millionths.from_ratio(try top.to_int(), divisor, :half_up)
+  } else {
+    try Millionths.read(top)
+  }
+
+  ShutterTime.of(seconds.units * 1us)
 }

@@ -3,15 +3,17 @@ import net
 import tasks
 import server/listener
 import ./command
+import ./session { Session }
 
 const max_line_size = 1024
 
 pub const options: listener.Options = listener.Options {
   shutdown_timeout: 4s,
-  limits: tasks.Limits { cpu: :per_slice(10s), memory: 1 << 20 },
+  limits: tasks.Limits { cpu: :per_slice(10s), memory: 32 << 20 },
 }
 
 pub fn handle_connection(edit connection: listener.Connection) {
+  var simulator = Session()
   loop {
     connection.mark_idle()  // A shutdown doesn't wait for a connection that is between requests.
     line = connection.read_line(max_line_size).utf8_lossy()
@@ -27,13 +29,8 @@ pub fn handle_connection(edit connection: listener.Connection) {
       continue
     }
 
-    match request {
-      :help => {
-        for usage in command.help.lines() { connection.send("usage {usage}\n") }
-        connection.send("ok\n")
-      }
-      :quit => return connection.send("ok\n")
-    }
+    connection.send(simulator.run(request))
+    if request is :quit { return }
   }
 }
 

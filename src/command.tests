@@ -1,0 +1,49 @@
+fn plan_with(argument: Str) -> Text {
+  (name, _) = argument.cut('=')
+  others = ["fov=53x74", "overlap=25", "exposures=1"].filter(other => not other.starts_with(name))
+  "plan {others.join(" ")} {argument}"
+}
+
+test "a plan's arguments come in any order" {
+  expect parse("plan exposures=1/60,0.5,600 overlap=0 fov=1x73.74")
+    == :plan(Framing { width: 1000, height: 73_740, overlap: 0 }, [
+      Exposure { label: "1/60", time: 16_667us },
+      Exposure { label: "0.5", time: 500ms },
+      Exposure { label: "600", time: 10m },
+    ])
+}
+
+test "a plan with a value out of range or malformed is refused" {
+  argument = each(
+    "fov=53",
+    "fov=0.999x74",
+    "fov=53x179.001",
+    "fov=53x74x1",
+    "fov=-53x74",
+    "fov=53.0001x74",
+    "overlap=100",
+    "overlap=-1",
+    "overlap=2.5",
+    "overlap",
+    "zoom=2",
+    "exposures=",
+    "exposures=1,",
+    "exposures=0",
+    "exposures=601",
+    "exposures=1/0",
+    "exposures=-1/-2",
+    "exposures=1/2,0.5",
+    "exposures=9223372036854775807/1",
+    "exposures=1/9223372036854775807",
+  )
+  expect parse(plan_with(argument)) fails :bad_argument(_)
+}
+
+test "a plan needs each argument once" {
+  expect parse("plan fov=53x74 overlap=25") fails :bad_argument("exposures is missing")
+  expect parse("plan overlap=25 overlap=30") fails :bad_argument("overlap is given twice")
+}
+
+test "no value makes the parser panic" (value: Text) {
+  _ = parse(plan_with("{each("fov", "overlap", "exposures")}={value}")) catch _ { return }
+}

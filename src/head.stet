@@ -1,0 +1,170 @@
+// The head's controller, which shoots one panorama. It's a simulation of separate events: time
+// jumps to whatever is due next, and then `act` decides what to do. The clock starts at `start`.
+import random
+import ./album { Album, Capture, Frame }
+import ./angle { tolerance }
+import ./camera { Camera, Electronics }
+import ./mount { Mechanics, Mount }
+import ./plan { Plan }
+
+// The simulated equipment and its surroundings.
+pub data Rig {
+  mechanics: Mechanics = Mechanics {},
+  electronics: Electronics = Electronics {},
+  seed: Int = 1,
+}
+
+pub type State = ready | shooting | finished
+
+pub type Happening =
+  | moving(shot: Size)
+  | settling(wobble: Int)
+  | buffer_full
+  | shutter(number: Size, shot: Size)
+  | frame(number: Size, frame: Frame)
+  | entered(State)
+
+pub data Event { at: Duration, what: Happening }
+
+pub type Head {
+  pub readonly plan: Plan,
+  pub readonly album: Album,
+  pub readonly mount: Mount,
+  pub readonly camera: Camera,
+  pub readonly state: State = :ready,
+  pub readonly now: Duration = 0s,
+  shot: Size = 0,  // the shot that the head last moved to or fired
+  has_reported_full: Bool = false,
+  rng: random.Rng,
+  events: List<Event> = [],
+}
+  claim @album.is_taken.size == @plan.shot_count()
+
+  // A finished panorama has exactly one good frame for each shot.
+  claim if @state is :finished {
+    @album.has_one_good_frame_per_shot() and @camera.shutter is none
+  }
+
+  // Every frame began within the tolerance of its planned direction.
+  claim every frame in @album.frames { is_on_target(frame.capture, @plan) }
+
+  // The shutter is only open for a shot that has no unspoiled frame. Meanwhile the motors are
+  // still, and the frame records any wobble.
+  claim if @camera.shutter is some(open) {
+    is_on_target(open.capture, @plan)
+      and not @album.is_taken[open.capture.shot]
+      and not @mount.is_moving
+      and @mount.wobble <= open.capture.wobble
+  }
+
+spec fn is_on_target(capture: Capture, plan: Plan) -> Bool {
+  capture.shot < plan.shot_count()
+    and -tolerance <= capture.yaw - plan.direction(capture.shot).yaw <= tolerance
+    and -tolerance <= capture.pitch - plan.direction(capture.shot).pitch <= tolerance
+}
+
+pub fn Head.new(take plan: Plan, rig: Rig) -> Head {
+  Head {
+    album: Album(plan.shot_count()),
+    plan,
+    mount: Mount(rig.mechanics),
+    camera: Camera(rig.electronics),
+    rng: random.new(rig.seed),
+  }
+}
+
+pub type WrongState {}
+
+pub fn Head.start(edit self) fails WrongState {
+  if @state is not :ready { fail WrongState {} }
+  @state = :shooting
+  @note(:entered(@state))
+  @act()
+}
+
+// Returns the events since the last call, oldest first.
+pub fn Head.take_events(edit self) -> List<Event> { replace(edit @events, []) }
+
+// Returns when the next thing will happen by itself, if anything will.
+pub fn Head.next_due(self) -> Duration? {
+  if @state is :ready { return none }
+  [@camera.shutter?.closes_at, @camera.write_ends_at, @mount.due].filter_map(due => due).min()
+}
+
+// Moves the clock to the next thing that's due by `until`, and runs that. If there is no such
+// thing, moves the clock to `until` and returns false.
+pub fn Head.step(edit self, until: Duration) -> Bool {
+  require until >= @now
+
+  if @state is :ready { return false }
+  @now = min(@next_due() else until, until)
+  if @camera.shutter is some(open) and open.closes_at <= @now {
+    @end_exposure(open.capture)
+  } else if @camera.write_ends_at is some(due) and due <= @now {
+    @end_write()
+  } else if @mount.due is some(due) and due <= @now {
+    @tick_mount()
+  } else {
+    return false
+  }
+
+  @act()
+  true
+}
+
+fn Head.note(edit self, take what: Happening) { @events.push(Event { at: @now, what }) }
+
+fn Head.note_frame(edit self, number: Size) { @note(:frame(number, @album.frames[number])) }
+
+fn Head.end_exposure(edit self, capture: Capture) {
+  proved require @camera.shutter is some(open) and open.capture == capture
+
+  number = @album.add(capture)
+  @camera.close_shutter(if @album.frames[number].status is :saving { number } else { none }, @now)
+  @note_frame(number)
+}
+
+fn Head.end_write(edit self) {
+  proved require @camera.write_ends_at is not none
+
+  number = @camera.end_write(@now)
+  @album.finish_saving(number, true)
+  @note_frame(number)
+}
+
+fn Head.tick_mount(edit self) {
+  was_moving = @mount.is_moving
+  @mount.tick(@now)
+  if was_moving and not @mount.is_settled() { @note(:settling(@mount.wobble)) }
+}
+
+// Starts the next move or exposure, unless there's something to wait for.
+fn Head.act(edit self) {
+  if @state is not :shooting or @mount.is_moving or @camera.shutter is not none { return }
+
+  // The current direction is finished first, and any that were passed wait for another lap.
+  shot = @album.next_needed(@shot - @plan.exposure_number(@shot)) else return @finish_if_complete()
+  @shot = shot
+  if not @mount.points_at(@plan.direction(shot)) {
+    @mount.move_to(@plan.direction(shot), @now)
+    @note(:moving(shot))
+  } else if not @mount.is_settled() {
+    return
+  } else if @camera.is_full() {
+    if not @has_reported_full { @note(:buffer_full) }
+    @has_reported_full = true
+  } else {
+    @camera.open_shutter(@mount, shot, @now, @plan.exposure(shot).time, edit @rng)
+    @has_reported_full = false
+    @note(:shutter(@album.frames.size, shot))
+  }
+}
+
+fn Head.finish_if_complete(edit self) {
+  proved require @camera.shutter is none
+
+  if @camera.buffer.is_empty() and @album.is_complete() {
+    @state = :finished
+    @note(:entered(@state))
+  }
+}

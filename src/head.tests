@@ -1,0 +1,62 @@
+import ./angle { degree }
+import ./layout { Framing }
+import ./plan { Exposure }
+
+// Six directions, with two exposures in each.
+fn small_plan() -> Plan {
+  framing = Framing { width: 120 * degree, height: 140 * degree, overlap: 10 }
+  plan.make(framing, [Exposure { label: "1/100", time: 10ms }, Exposure { label: "1", time: 1s }])
+    else panic("that isn't too many")
+}
+
+fn started(rig: Rig) -> Head {
+  var head = Head(small_plan(), rig)
+  head.start()
+  head
+}
+
+fn Head.run_for(edit self, time: Duration) -> List<Event> {
+  until = @now + time
+  while @step(until) {}
+  @take_events()
+}
+
+fn Head.good_shots(self) -> List<Size> {
+  @album.frames.filter(frame => frame.status is :good).map(frame => frame.capture.shot)
+}
+
+const every_shot: List<Size> = [0, 1, 2, 3, 4, 5, 6, 7, 8, 9, 10, 11]
+
+test "an undisturbed head takes each shot once, in order" {
+  var head = started(Rig {})
+  events = head.run_for(1m)
+  expect head.good_shots() == every_shot
+  expect head.album.frames.size == 12
+  expect events.count(event => event.what is :moving(_)) == 6
+  expect events.last()?.what == :entered(:finished)
+  expect head.next_due() is none
+}
+
+test "the first shutter waits for the move and the wobble" {
+  var head = started(Rig {})
+  _ = head.run_for(1m)
+
+  // The tilt motor turns 90° and the slack twice, at 60° a second. Then come 11 swings.
+  expect head.album.frames[0].capture.opened_at == 1_513_333us + 1100ms
+}
+
+test "the clock waits for the start, which happens only once" {
+  var head = Head(small_plan(), Rig {})
+  expect head.run_for(1m).is_empty()
+  expect head.now == 0s
+  head.start()
+  expect head.start() fails WrongState {}
+}
+
+test "a full buffer holds the shutter until a frame has been written" {
+  var head = started(Rig { electronics: Electronics { buffer: 2, write_time: 30s } })
+  events = head.run_for(10m)
+  expect head.album.frames[2].capture.opened_at == head.album.frames[0].capture.opened_at + 30.01s
+  expect events.count(event => event.what is :buffer_full) == 10
+  expect head.good_shots() == every_shot
+}

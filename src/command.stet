@@ -2,13 +2,27 @@
 import ./layout { FieldOfView, Framing, Overlap }
 import ./plan { Bracket, Exposure, ShutterTime }
 
-pub type Command = plan(Framing, Bracket) | shots | help | quit
+pub type Leap = Duration where 0s <= it <= 1h
+
+pub type Command =
+  | plan(Framing, Bracket)
+  | shots
+  | start
+  | status
+  | frames
+  | advance(Leap)
+  | help
+  | quit
 
 pub type ParseError = unknown_command | bad_argument(Text)
 
 pub const help = """
   plan fov=WIDTHxHEIGHT overlap=PERCENT exposures=SECONDS,...
   shots
+  start
+  status
+  frames
+  advance SECONDS
   help
   quit
   """
@@ -23,6 +37,10 @@ pub fn parse(line: Str) -> Command fails ParseError {
   match verb {
     "plan" => parse_plan(arguments)
     "shots" => without_arguments(:shots, arguments)
+    "start" => without_arguments(:start, arguments)
+    "status" => without_arguments(:status, arguments)
+    "frames" => without_arguments(:frames, arguments)
+    "advance" => :advance(parse_leap(arguments) else fail bad("advance takes 0 to 3600 seconds"))
     "help" => without_arguments(:help, arguments)
     "quit" => without_arguments(:quit, arguments)
     else => fail ParseError.unknown_command
@@ -61,6 +79,16 @@ fn parse_plan(arguments: [Str]) -> Command fails ParseError {
 
 fn parse_angle(text: Str) -> Int? { (try Thousandths.read(text)).units }
 
+fn parse_seconds(text: Str) -> Duration? { (try Millionths.read(text)).units * 1us }
+
+fn only_argument(arguments: [Str]) -> Str? {
+  if arguments.size == 1 { arguments[0] } else { none }
+}
+
+fn parse_leap(arguments: [Str]) -> Leap? {
+  Leap.of(try parse_seconds(try only_argument(arguments)))
+}
+
 fn parse_field_of_view(text: Str) -> (FieldOfView, FieldOfView)? {
   (width, height) = text.cut('x')
   (try FieldOfView.of(try parse_angle(width)), try FieldOfView.of(try parse_angle(try height)))
@@ -82,13 +110,8 @@ fn parse_bracket(text: Str) -> Bracket fails ParseError {
 
 fn parse_shutter_time(text: Str) -> ShutterTime? {
   (top, bottom) = text.cut('/')
-  seconds = if bottom is some(digits) {
-    divisor = try digits.to_int()
-    if divisor <= 0 { return none }
-    try Millionths.from_ratio(try top.to_int(), divisor, :half_up)
-  } else {
-    try Millionths.read(top)
-  }
-
-  ShutterTime.of(seconds.units * 1us)
+  digits = bottom else return ShutterTime.of(try parse_seconds(top))
+  divisor = try digits.to_int()
+  if divisor <= 0 { return none }
+  ShutterTime.of((try Millionths.from_ratio(try top.to_int(), divisor, :half_up)).units * 1us)
 }

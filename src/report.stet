@@ -1,10 +1,15 @@
-// Writes the lines that the server sends. Each is a word, and then NAME=VALUE fields.
+// Writes the lines that the server sends. Each is a word or two, and then NAME=VALUE fields.
+import ./album { Frame }
 import ./angle { Direction }
+import ./head { Event, Head }
 import ./plan { Plan }
 
 type Thousandths = Decimal(3)
+type Millionths = Decimal(6)
 
 fn degrees(angle: Int) -> Text { Thousandths.units(angle).text() }
+
+pub fn seconds(time: Duration) -> Text { Millionths.units(time.micros()).text() }
 
 fn angles(direction: Direction) -> Text {
   "yaw={degrees(direction.yaw)} pitch={degrees(direction.pitch)}"
@@ -12,6 +17,13 @@ fn angles(direction: Direction) -> Text {
 
 fn shot_fields(plan: Plan, shot: Size) -> Text {
   "shot={shot} direction={plan.direction_number(shot)} exposure={plan.exposure(shot).label}"
+}
+
+fn frame_fields(plan: Plan, number: Size, frame: Frame) -> Text {
+  capture = frame.capture
+  "frame={number} status={frame.status.name} {shot_fields(plan, capture.shot)}"
+    + " yaw={degrees(capture.yaw)} pitch={degrees(capture.pitch)}"
+    + " wobble={degrees(capture.wobble)} opened={seconds(capture.opened_at)}"
 }
 
 pub fn rows(plan: Plan) -> Text {
@@ -30,4 +42,41 @@ pub fn shots(plan: Plan) -> Text {
   }
 
   lines + "ok shots={plan.shot_count()}\n"
+}
+
+pub fn frames(head: Head) -> Text {
+  var lines = ""
+  for number, frame in head.album.frames {
+    lines.add("taken {frame_fields(head.plan, number, frame)}\n")
+  }
+
+  lines + "ok frames={head.album.frames.size}\n"
+}
+
+fn activity(head: Head) -> Str {
+  if head.mount.is_moving { return "moving" }
+  if head.camera.shutter is not none { return "exposing" }
+  if head.mount.is_settled() { "still" } else { "settling" }
+}
+
+pub fn status(head: Head) -> Text {
+  good = head.album.frames.count(frame => frame.status is :good)
+  spoiled = head.album.frames.count(frame => frame.status.is_spoiled)
+  "ok state={head.state.name} time={seconds(head.now)} head={activity(head)}"
+    + " wobble={degrees(head.mount.wobble)} buffered={head.camera.buffer.size}"
+    + " good={good} spoiled={spoiled} shots={head.plan.shot_count()}\n"
+}
+
+pub fn event(plan: Plan, happened: Event) -> Text {
+  time = "time={seconds(happened.at)}"
+  match happened.what {
+    :moving(shot) => {
+      "event moving {time} direction={plan.direction_number(shot)} {angles(plan.direction(shot))}\n"
+    }
+    :settling(wobble) => "event settling {time} wobble={degrees(wobble)}\n"
+    :buffer_full => "event buffer_full {time}\n"
+    :shutter(number, shot) => "event shutter {time} frame={number} {shot_fields(plan, shot)}\n"
+    :frame(number, frame) => "event frame {time} {frame_fields(plan, number, frame)}\n"
+    :entered(state) => "event state {time} state={state.name}\n"
+  }
 }

@@ -1,31 +1,73 @@
 // One client's simulator. It runs commands, and uses neither the network nor the clock.
 import ./command { Command }
-import ./plan { Plan }
+import ./head { Head, Rig, WrongState }
+import ./plan
 import ./report
+
+// A long stretch of time is simulated in batches of this many steps.
+const batch_size = 200
 
 table Refusal    | advice: Str {
   no_plan        | "send plan first"
   too_many_shots | "use a wider lens, less overlap or fewer exposures"
+  wrong_state    | "the panorama's state doesn't allow that"
 }
 
-pub type Session { plan: Plan? = none }
+pub type Session {
+  head: Head? = none,
+  clock: Duration = 0s,  // the simulated time, which the head catches up with in `next_events`
+}
 
 pub fn Session.new() -> Session { Session {} }
 
-// Returns the reply, whose last line begins with ok or error. A refusal changes nothing.
+// Returns the reply, whose last line begins with ok or error. A refusal changes nothing. Call
+// `next_events` until it returns none, both before this and before sending the reply.
 pub fn Session.run(edit self, request: Command) -> Text {
-  @try_to_run(request) catch refusal { "error {refusal.name} {refusal.advice}\n" }
+  @try_to_run(request) catch error {
+    refusal: Refusal = match error {
+      Refusal(reason) => reason
+      WrongState(_) => :wrong_state
+    }
+
+    "error {refusal.name} {refusal.advice}\n"
+  }
 }
 
-fn Session.try_to_run(edit self, request: Command) -> Text fails Refusal {
+fn Session.try_to_run(edit self, request: Command) -> Text {
   match request {
     :plan(framing, exposures) => {
+      if @head?.state == :shooting { fail Refusal.wrong_state }
       planned = plan.make(framing, exposures) else fail Refusal.too_many_shots
-      @plan = planned
-      report.rows(planned)
+      @head = Head(planned, Rig {})
+      @clock = 0s
+      return report.rows(planned)
     }
-    :shots => report.shots(@plan else fail Refusal.no_plan)
-    :help => command.help.lines().map(usage => "usage {usage}\n").join("") + "ok\n"
-    :quit => "ok\n"
+    :shots => return report.shots(@planned_head().plan)
+    :status => return report.status(@head else return "ok state=idle\n")
+    :frames => return report.frames(@planned_head())
+    :start => @planned_head().start()
+    :advance(leap) => {
+      if @planned_head().state is :ready { fail Refusal.wrong_state }
+      @clock += leap
+      return "ok time={report.seconds(@clock)}\n"
+    }
+    :help => return command.help.lines().map(usage => "usage {usage}\n").join("") + "ok\n"
+    :quit => {}
   }
+
+  "ok\n"
+}
+
+fn Session.planned_head(self) -> edit Head fails Refusal { @head else fail Refusal.no_plan }
+
+// Runs the head a batch closer to the session's clock, and returns the lines for what happened,
+// which may be empty. Returns none once the head has caught up and everything has been reported.
+pub fn Session.next_events(edit self) -> Text? {
+  edit running = @head else return none
+  var steps = 0
+  while steps < batch_size and running.step(@clock) { steps += 1 }
+
+  events = running.take_events()
+  if steps == 0 and events.is_empty() { return none }
+  events.map(event => report.event(running.plan, event)).join("")
 }

@@ -1,4 +1,12 @@
-fn Session.send(edit self, line: Str) -> Text { @run(command.parse(line)) }
+// Returns the events that the command leads to, and then its reply.
+fn Session.send(edit self, line: Str) -> Text {
+  reply = @run(command.parse(line))
+  var events = ""
+  while @next_events() is some(lines) { events.add(lines) }
+  events + reply
+}
+
+const small_plan = "plan fov=120x140 overlap=10 exposures=1/100,1"
 
 test "a plan lists its rows, and then its shots" {
   var session = Session()
@@ -24,4 +32,43 @@ test "a plan with too many shots is refused, and the last plan is kept" {
   before = session.send("shots")
   expect session.send("plan fov=3x3 overlap=30 exposures=1,2,3").starts_with("error too_many_shots")
   expect session.send("shots") == before
+}
+
+test "a frame is reported at each stage" {
+  var session = Session()
+  _ = session.send("plan fov=120x140 overlap=10 exposures=1/100")
+  expect session.send("start").lines() == [
+    "event state time=0.000000 state=shooting",
+    "event moving time=0.000000 direction=0 yaw=0.000 pitch=-90.000",
+    "ok",
+  ]
+
+  shot = "shot=0 direction=0 exposure=1/100"
+  capture = "{shot} yaw=0.006 pitch=-89.999 wobble=0.014 opened=2.613333"
+  expect session.send("advance 3.7").lines() == [
+    "event settling time=1.513333 wobble=0.800",
+    "event shutter time=2.613333 frame=0 {shot}",
+    "event frame time=2.623333 frame=0 status=saving {capture}",
+    "event moving time=2.623333 direction=1 yaw=0.000 pitch=0.000",
+    "event frame time=3.623333 frame=0 status=good {capture}",
+    "ok time=3.700000",
+  ]
+  expect session.send("frames") == "taken frame=0 status=good {capture}\nok frames=1\n"
+  expect session.send("status").starts_with("ok state=shooting time=3.700000 head=moving ")
+}
+
+test "a panorama can be replaced once it's finished, but not while it's being shot" {
+  var session = Session()
+  expect session.send("status") == "ok state=idle\n"
+  expect session.send("start").starts_with("error no_plan ")
+  _ = session.send(small_plan)
+  expect session.send("advance 1").starts_with("error wrong_state ")
+  _ = session.send("start")
+  expect session.send(each("start", small_plan)).starts_with("error wrong_state ")
+
+  _ = session.send("advance 60")
+  expect session.send("status")
+    == "ok state=finished time=60.000000 head=still wobble=0.000 buffered=0 good=12 spoiled=0 shots=12\n"
+  _ = session.send(small_plan)
+  expect session.send("status").starts_with("ok state=ready time=0.000000 ")
 }

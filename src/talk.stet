@@ -29,8 +29,17 @@ pub fn handle_connection(edit connection: listener.Connection) {
       continue
     }
 
-    connection.send(simulator.run(request))
+    reply = simulator.run(request)
+    send_events(edit connection, edit simulator)
+    connection.send(reply)
     if request is :quit { return }
+  }
+}
+
+fn send_events(edit connection: listener.Connection, edit simulator: Session) {
+  while simulator.next_events() is some(lines) {
+    connection.send(lines)
+    if not tasks.yield_now() { fail listener.EndReason.aborted }
   }
 }
 

@@ -4,12 +4,20 @@ import ./plan { Bracket, Exposure, ShutterTime }
 
 pub type Leap = Duration where 0s <= it <= 1h
 
+// Simulated seconds for each real one. At 0, only `advance` moves the clock.
+pub type Speed = Int where 0 <= it <= 1000
+
 pub type Command =
   | plan(Framing, Bracket)
   | shots
   | start
+  | pause
+  | resume
+  | retake(Size)
+  | cancel
   | status
   | frames
+  | speed(Speed)
   | advance(Leap)
   | help
   | quit
@@ -20,8 +28,13 @@ pub const help = """
   plan fov=WIDTHxHEIGHT overlap=PERCENT exposures=SECONDS,...
   shots
   start
+  pause
+  resume
+  retake FRAME
+  cancel
   status
   frames
+  speed FACTOR
   advance SECONDS
   help
   quit
@@ -38,8 +51,14 @@ pub fn parse(line: Str) -> Command fails ParseError {
     "plan" => parse_plan(arguments)
     "shots" => without_arguments(:shots, arguments)
     "start" => without_arguments(:start, arguments)
+    "pause" => without_arguments(:pause, arguments)
+    "resume" => without_arguments(:resume, arguments)
+    "retake" => :retake(parse_frame(arguments) else fail bad("retake takes a frame's number"))
+    "cancel" => without_arguments(:cancel, arguments)
     "status" => without_arguments(:status, arguments)
     "frames" => without_arguments(:frames, arguments)
+    "speed" =>
+      :speed(parse_speed(arguments) else fail bad("speed is a whole number from 0 to 1000"))
     "advance" => :advance(parse_leap(arguments) else fail bad("advance takes 0 to 3600 seconds"))
     "help" => without_arguments(:help, arguments)
     "quit" => without_arguments(:quit, arguments)
@@ -84,6 +103,10 @@ fn parse_seconds(text: Str) -> Duration? { (try Millionths.read(text)).units * 1
 fn only_argument(arguments: [Str]) -> Str? {
   if arguments.size == 1 { arguments[0] } else { none }
 }
+
+fn parse_frame(arguments: [Str]) -> Size? { Size.of(try (try only_argument(arguments)).to_int()) }
+
+fn parse_speed(arguments: [Str]) -> Speed? { Speed.of(try (try only_argument(arguments)).to_int()) }
 
 fn parse_leap(arguments: [Str]) -> Leap? {
   Leap.of(try parse_seconds(try only_argument(arguments)))

@@ -6,6 +6,7 @@ import ./angle { tolerance }
 import ./camera { Camera, Electronics }
 import ./mount { Mechanics, Mount }
 import ./plan { Plan }
+import ./refusal { Refusal }
 
 // The simulated equipment and its surroundings.
 pub data Rig {
@@ -14,7 +15,7 @@ pub data Rig {
   seed: Int = 1,
 }
 
-pub type State = ready | shooting | finished
+pub type State = ready | shooting | paused | finished
 
 pub type Happening =
   | moving(shot: Size)
@@ -73,13 +74,47 @@ pub fn Head.new(take plan: Plan, rig: Rig) -> Head {
   }
 }
 
-pub type WrongState {}
+pub fn Head.start(edit self) fails Refusal {
+  if @state is not :ready { fail Refusal.wrong_state }
+  @shoot()
+}
 
-pub fn Head.start(edit self) fails WrongState {
-  if @state is not :ready { fail WrongState {} }
-  @state = :shooting
+// A move, an exposure or a write that is under way runs to its end.
+pub fn Head.pause(edit self) fails Refusal {
+  claim if old @state is :shooting { succeeds and @state is :paused }
+
+  if @state is not :shooting { fail Refusal.wrong_state }
+  @state = :paused
   @note(:entered(@state))
+}
+
+pub fn Head.resume(edit self) fails Refusal {
+  if @state is not :paused { fail Refusal.wrong_state }
+  @shoot()
+}
+
+// Rejects a good frame, as when someone walked through it. A finished head goes back to work.
+pub fn Head.retake(edit self, number: Size) fails Refusal {
+  claim if old @state is :paused { is_held(old self, self) }
+
+  if number >= @album.frames.size { fail Refusal.no_such_frame }
+  if @album.frames[number].status is not :good { fail Refusal.frame_not_good }
+
+  was_finished = @state is :finished
+  if was_finished { @state = :shooting }
+  @album.reject(number)
+  @note_frame(number)
+  if was_finished { @note(:entered(@state)) }
   @act()
+}
+
+// Whether a head is still paused, and has started no move and no exposure.
+spec fn is_held(before: Head, after: Head) -> Bool {
+  after.state is :paused
+    and (before.mount.is_moving or not after.mount.is_moving)
+    and after.mount.pan.motor == before.mount.pan.motor
+    and after.mount.tilt.motor == before.mount.tilt.motor
+    and (after.camera.shutter is none or after.camera.shutter == before.camera.shutter)
 }
 
 // Returns the events since the last call, oldest first.
@@ -95,6 +130,7 @@ pub fn Head.next_due(self) -> Duration? {
 // thing, moves the clock to `until` and returns false.
 pub fn Head.step(edit self, until: Duration) -> Bool {
   require until >= @now
+  claim if old @state is :paused { is_held(old self, self) }
 
   if @state is :ready { return false }
   @now = min(@next_due() else until, until)
@@ -115,6 +151,12 @@ pub fn Head.step(edit self, until: Duration) -> Bool {
 fn Head.note(edit self, take what: Happening) { @events.push(Event { at: @now, what }) }
 
 fn Head.note_frame(edit self, number: Size) { @note(:frame(number, @album.frames[number])) }
+
+fn Head.shoot(edit self) {
+  @state = :shooting
+  @note(:entered(@state))
+  @act()
+}
 
 fn Head.end_exposure(edit self, capture: Capture) {
   proved require @camera.shutter is some(open) and open.capture == capture

@@ -50,7 +50,7 @@ test "the clock waits for the start, which happens only once" {
   expect head.run_for(1m).is_empty()
   expect head.now == 0s
   head.start()
-  expect head.start() fails WrongState {}
+  expect head.start() fails :wrong_state
 }
 
 test "a full buffer holds the shutter until a frame has been written" {
@@ -59,4 +59,45 @@ test "a full buffer holds the shutter until a frame has been written" {
   expect head.album.frames[2].capture.opened_at == head.album.frames[0].capture.opened_at + 30.01s
   expect events.count(event => event.what is :buffer_full) == 10
   expect head.good_shots() == every_shot
+}
+
+test "a pause lets the exposure and the writes end, and starts nothing" {
+  var head = started(Rig {})
+  _ = head.run_for(3s)
+  expect head.camera.shutter is not none
+  head.pause()
+  expect head.run_for(1h).all(event => event.what is :entered(:paused) | :frame(..))
+  expect head.good_shots() == [0, 1]
+
+  head.resume()
+  _ = head.run_for(1m)
+  expect head.good_shots() == every_shot
+  expect head.album.frames.size == 12
+}
+
+test "a retake reopens a finished panorama, and takes only that shot" {
+  var head = started(Rig {})
+  _ = head.run_for(1m)
+  head.retake(5)
+  expect head.state == :shooting
+  expect head.retake(5) fails :frame_not_good
+  expect head.retake(12) fails :no_such_frame
+
+  _ = head.run_for(1m)
+  expect head.state == :finished
+  expect head.album.frames[12..].map(frame => frame.capture.shot) == [5]
+  expect head.good_shots().sorted() == every_shot
+}
+
+test "a retake waits for the end of a pause, and of the lap" {
+  var head = started(Rig {})
+  _ = head.run_for(5s)
+  head.pause()
+  head.retake(0)
+  _ = head.run_for(1h)
+  expect head.good_shots() == [1]
+
+  head.resume()
+  _ = head.run_for(1m)
+  expect head.good_shots() == every_shot[1..] + [0]
 }

@@ -1,5 +1,6 @@
 // These tests run the real main on a simulated network and clock.
-import server/scenarios { checkpoint, send_sigterm, write_bytes }
+import tasks
+import server/scenarios { checkpoint, send_sigterm, wait, write_bytes, write_bytes_until }
 
 fn with_server(scenario: fn()) {
   scenarios.run(main, settings: ["--listen", "127.0.0.1:8090"], scenario)
@@ -9,6 +10,15 @@ fn with_server(scenario: fn()) {
 fn send(connection: Str, text: Str) -> Text {
   write_bytes(connection, text, 1s).bytes().utf8_lossy()
 }
+
+// Sends text, and returns all that arrives until the panorama is finished or a minute has passed.
+fn send_and_watch(connection: Str, text: Str) -> Text {
+  write_bytes_until(connection, text, 1m, reply => reply.bytes().contains("state=finished"))
+    .bytes()
+    .utf8_lossy()
+}
+
+const small_plan = "plan fov=120x140 overlap=10 exposures=1/100,1\n"
 
 test "help lists the commands, and quit closes the connection" with scenarios {
   with_server(() => {
@@ -43,5 +53,82 @@ test "a shutdown doesn't wait for an idle client" with scenarios {
     expect since.exit_codes() == [0]
     elapsed_ms = checkpoint().at - since.at
     expect elapsed_ms < 1000
+  })
+}
+
+test "events arrive as they happen, at the chosen speed" with scenarios {
+  with_server(() => {
+    speed = each(1, 10)
+    _ = send("app", "speed {speed}\n{small_plan}")
+    wait(5s)
+    since = checkpoint()
+    events = send_and_watch("app", "start\n")
+    elapsed_ms = checkpoint().at - since.at
+
+    // The first direction takes 3.623 s, the other five 3.61 s each, and the last write 1 s.
+    expect events.ends_with("event state time=22.673333 state=finished\n")
+
+    // The scene takes time of its own, which an instant reply shows. The server may also gather
+    // events for 5 ms.
+    before_status = checkpoint()
+    _ = send_and_watch("app", "status\n")
+    scene_ms = checkpoint().at - before_status.at
+    expect 0 <= elapsed_ms - scene_ms - 22_673 / speed <= 6
+  })
+}
+
+test "at speed 0, only advance moves the clock" with scenarios {
+  with_server(() => {
+    _ = send("app", "speed 0\n{small_plan}start\n")
+    wait(5m)
+    expect send("app", "advance 0.5\n") == "ok time=0.500000\n"
+  })
+}
+
+test "half a line doesn't hold up the events" with scenarios {
+  with_server(() => {
+    expect send_and_watch("app", "{small_plan}start\nsta").ends_with("state=finished\n")
+    expect send("app", "tus\n").starts_with("ok state=finished ")
+  })
+}
+
+test "a line that is too long closes the connection during a panorama too" with scenarios {
+  with_server(() => {
+    _ = send("app", "{small_plan}start\n")
+    expect send("app", "x".repeat(2000)) == "bye line_too_long\n"
+  })
+}
+
+test "a silent client is kept while its head works, and dropped once both are idle" with scenarios {
+  with_server(() => {
+    _ = send("app", "plan fov=120x140 overlap=10 exposures=600\nstart\n")
+    wait(85m)
+    expect send("app", "").ends_with("state=finished\n")
+    wait(10m)
+    expect send("app", "") == "bye idle\n"
+  })
+}
+
+test "a shutdown doesn't wait for a panorama" with scenarios {
+  with_server(() => {
+    _ = send("app", "{small_plan}start\n")
+    since = checkpoint()
+    send_sigterm()
+    expect since.exit_codes() == [0]
+    expect send("app", "") == "bye shutting_down\n"
+  })
+}
+
+test "clients that shoot at once each have a head of their own" with scenarios {
+  with_server(() => {
+    alone = send_and_watch("alone", "speed 0\n{small_plan}start\nadvance 60\n")
+    together = simulate(
+      only: [],
+      () => tasks.map_index(
+        3,
+        i => send_and_watch("app-{i}", "speed 0\n{small_plan}start\nadvance 60\n"),
+      ),
+    )
+    expect together == [alone, alone, alone]
   })
 }

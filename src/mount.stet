@@ -24,7 +24,7 @@ pub data Mechanics {
 
 // A motor that turns forward pushes the camera, and their angles are equal. In reverse, the camera
 // trails by the slack.
-pub type Axis { slack: Slack, motor: Int = 0, pub readonly camera: Int = 0 }
+pub type Axis { slack: Slack, pub readonly motor: Int = 0, pub readonly camera: Int = 0 }
   claim @motor <= @camera <= @motor + @slack
 
 // Returns how far the motor turned.

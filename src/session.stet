@@ -1,20 +1,16 @@
 // One client's simulator. It runs commands, and uses neither the network nor the clock.
-import ./command { Command }
-import ./head { Head, Rig, WrongState }
+import ./command { Command, Speed }
+import ./head { Head, Rig }
 import ./plan
+import ./refusal { Refusal }
 import ./report
 
 // A long stretch of time is simulated in batches of this many steps.
 const batch_size = 200
 
-table Refusal    | advice: Str {
-  no_plan        | "send plan first"
-  too_many_shots | "use a wider lens, less overlap or fewer exposures"
-  wrong_state    | "the panorama's state doesn't allow that"
-}
-
 pub type Session {
   head: Head? = none,
+  speed: Speed = 1,
   clock: Duration = 0s,  // the simulated time, which the head catches up with in `next_events`
 }
 
@@ -23,20 +19,13 @@ pub fn Session.new() -> Session { Session {} }
 // Returns the reply, whose last line begins with ok or error. A refusal changes nothing. Call
 // `next_events` until it returns none, both before this and before sending the reply.
 pub fn Session.run(edit self, request: Command) -> Text {
-  @try_to_run(request) catch error {
-    refusal: Refusal = match error {
-      Refusal(reason) => reason
-      WrongState(_) => :wrong_state
-    }
-
-    "error {refusal.name} {refusal.advice}\n"
-  }
+  @try_to_run(request) catch reason { "error {reason.name} {reason.advice}\n" }
 }
 
-fn Session.try_to_run(edit self, request: Command) -> Text {
+fn Session.try_to_run(edit self, request: Command) -> Text fails Refusal {
   match request {
     :plan(framing, exposures) => {
-      if @head?.state == :shooting { fail Refusal.wrong_state }
+      if @head?.state is some(:shooting | :paused) { fail Refusal.wrong_state }
       planned = plan.make(framing, exposures) else fail Refusal.too_many_shots
       @head = Head(planned, Rig {})
       @clock = 0s
@@ -46,6 +35,11 @@ fn Session.try_to_run(edit self, request: Command) -> Text {
     :status => return report.status(@head else return "ok state=idle\n")
     :frames => return report.frames(@planned_head())
     :start => @planned_head().start()
+    :pause => @planned_head().pause()
+    :resume => @planned_head().resume()
+    :retake(number) => @planned_head().retake(number)
+    :cancel => @head = none
+    :speed(speed) => @speed = speed
     :advance(leap) => {
       if @planned_head().state is :ready { fail Refusal.wrong_state }
       @clock += leap
@@ -59,6 +53,18 @@ fn Session.try_to_run(edit self, request: Command) -> Text {
 }
 
 fn Session.planned_head(self) -> edit Head fails Refusal { @head else fail Refusal.no_plan }
+
+// Tells the session how much real time has passed. The clock only runs once the head has started.
+pub fn Session.pass_time(edit self, elapsed: Duration) {
+  if @head is some(running) and running.state is not :ready { @clock += elapsed * @speed }
+}
+
+// Returns the real time until the head does something, or none if it's waiting for a command.
+pub fn Session.time_to_next_step(self) -> Duration? {
+  if @speed == 0 { return none }
+  due = try (try @head).next_due()
+  (due - @clock).micros().ceil_div(@speed) * 1us
+}
 
 // Runs the head a batch closer to the session's clock, and returns the lines for what happened,
 // which may be empty. Returns none once the head has caught up and everything has been reported.

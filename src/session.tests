@@ -72,3 +72,23 @@ test "a panorama can be replaced once it's finished, but not while it's being sh
   _ = session.send(small_plan)
   expect session.send("status").starts_with("ok state=ready time=0.000000 ")
 }
+
+test "a paused panorama is kept until it's resumed or canceled" {
+  var session = Session()
+  _ = session.send(small_plan)
+  expect session.send(each("pause", "resume")).starts_with("error wrong_state ")
+  _ = session.send("start")
+  expect session.send("pause") == "event state time=0.000000 state=paused\nok\n"
+  expect session.send(small_plan).starts_with("error wrong_state ")
+  expect session.send("resume") == "event state time=0.000000 state=shooting\nok\n"
+  expect session.send("cancel") == "ok\n"
+  expect session.send("status") == "ok state=idle\n"
+}
+
+test "a retake is reported as a rejected frame" {
+  var session = Session()
+  for line in [small_plan, "start", "advance 60"] { _ = session.send(line) }
+  expect session.send("retake 3").starts_with("event frame time=60.000000 frame=3 status=rejected ")
+  expect session.send("retake 3").starts_with("error frame_not_good ")
+  expect session.send("advance 60").contains(" frame=12 status=good shot=3 ")
+}

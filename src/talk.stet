@@ -1,4 +1,4 @@
-// Handles one connection: it reads each line, parses it, and sends the reply.
+// Handles one connection: it runs the client's commands, and keeps its head in step with real time.
 import net
 import tasks
 import server/listener
@@ -7,33 +7,74 @@ import ./session { Session }
 
 const max_line_size = 1024
 
+// At a high speed, events are gathered for this long rather than sent one at a time.
+const shortest_wait = 5ms
+
+// The listener's wait needs a Notify, but only input or time wakes a connection here.
+const never_woken = tasks.Notify.new()
+
 pub const options: listener.Options = listener.Options {
+  idle_timeout: 30m,  // A person may leave a panorama paused for a while.
+  read_timeout: 60s,
   shutdown_timeout: 4s,
   limits: tasks.Limits { cpu: :per_slice(10s), memory: 32 << 20 },
 }
 
 pub fn handle_connection(edit connection: listener.Connection) {
-  var simulator = Session()
+  var simulator = Session(), synced_at = Clock.monotonic()
   loop {
-    connection.mark_idle()  // A shutdown doesn't wait for a connection that is between requests.
-    line = connection.read_line(max_line_size).utf8_lossy()
-    if line.is_blank() { continue }
+    line = wait_for_line(edit connection, simulator.time_to_next_step())
 
-    request = command.parse(line) catch error {
-      match error {
-        // The client may be speaking some other protocol, so nothing more of its input is run.
-        :unknown_command => return connection.send("error unknown_command try help\n")
-        :bad_argument(reason) => connection.send("error bad_argument {reason}\n")
-      }
-
-      continue
-    }
-
-    reply = simulator.run(request)
+    // A command acts at the moment it's read, so whatever was due by then happens first.
+    now = Clock.monotonic()
+    simulator.pass_time(now - synced_at)
+    synced_at = now
     send_events(edit connection, edit simulator)
-    connection.send(reply)
-    if request is :quit { return }
+
+    if line is some(text) and not text.is_blank() {
+      if answer(edit connection, edit simulator, text) is :close { return }
+    }
   }
+}
+
+// Returns none if the head's next step comes before a whole line does.
+fn wait_for_line(edit connection: listener.Connection, next_step: Duration?) -> Text? {
+  connection.mark_idle()  // A shutdown doesn't wait for a connection that is between requests.
+  if next_step is some(wait) and not has_line(connection) {
+    connection.flush()
+    _ = connection.wait_for_more_input_or(never_woken, max(wait, shortest_wait), () => false)
+    if not has_line(connection) { return none }
+  }
+
+  connection.read_line(max_line_size).utf8_lossy()
+}
+
+// Whether `read_line` would end at once, with a line or because it's too long even for a CR.
+fn has_line(connection: listener.Connection) -> Bool {
+  connection.buffered().has('\n') or connection.buffered_size() > max_line_size + 1
+}
+
+type Next = carry_on | close
+
+fn answer(edit connection: listener.Connection, edit simulator: Session, line: Str) -> Next {
+  request = command.parse(line) catch error {
+    match error {
+      :bad_argument(reason) => {
+        connection.send("error bad_argument {reason}\n")
+        return :carry_on
+      }
+      // The client may be speaking some other protocol, so nothing more of its input is run.
+      :unknown_command => {
+        connection.send("error unknown_command try help\n")
+        return :close
+      }
+    }
+  }
+
+  reply = simulator.run(request)
+  send_events(edit connection, edit simulator)
+  connection.send(reply)
+  if request is :quit { :close } else { :carry_on }
 }
 
 fn send_events(edit connection: listener.Connection, edit simulator: Session) {

@@ -1,0 +1,8 @@
+// Why a well-formed command can't be run. The case's name is the error's code in the protocol.
+pub table Refusal | advice: Str {
+  no_plan         | "send plan first"
+  too_many_shots  | "use a wider lens, less overlap or fewer exposures"
+  wrong_state     | "the panorama's state doesn't allow that"
+  no_such_frame   | "no frame has that number"
+  frame_not_good  | "only a good frame can be rejected"
+}

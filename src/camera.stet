@@ -2,7 +2,7 @@
 import random
 import ./album { Capture }
 import ./angle { tolerance }
-import ./mount { Mount }
+import ./mount { Mount, Wobble }
 
 pub type BufferSize = Int where 1 <= it <= 1000
 pub type WriteTime = Duration where 0s <= it <= 1m
@@ -50,6 +50,10 @@ pub fn Camera.open_shutter(
   }
 
   @shutter = OpenShutter { capture, closes_at: now + time }
+}
+
+pub fn Camera.shake(edit self, wobble: Wobble) {
+  if edit @shutter is some(open) { open.capture.wobble = max(open.capture.wobble, wobble) }
 }
 
 // Ends the exposure. If it's worth keeping, it enters the buffer under that frame number.

@@ -1,5 +1,6 @@
 // Reads a client's line as a command. Every number's range is checked here.
 import ./layout { FieldOfView, Framing, Overlap }
+import ./mount { Wobble }
 import ./plan { Bracket, Exposure, ShutterTime }
 
 pub type Leap = Duration where 0s <= it <= 1h
@@ -17,6 +18,7 @@ pub type Command =
   | cancel
   | status
   | frames
+  | bump(Wobble)
   | speed(Speed)
   | advance(Leap)
   | help
@@ -34,6 +36,7 @@ pub const help = """
   cancel
   status
   frames
+  bump DEGREES
   speed FACTOR
   advance SECONDS
   help
@@ -57,6 +60,7 @@ pub fn parse(line: Str) -> Command fails ParseError {
     "cancel" => without_arguments(:cancel, arguments)
     "status" => without_arguments(:status, arguments)
     "frames" => without_arguments(:frames, arguments)
+    "bump" => :bump(parse_bump(arguments) else fail bad("bump takes 0 to 10 degrees"))
     "speed" =>
       :speed(parse_speed(arguments) else fail bad("speed is a whole number from 0 to 1000"))
     "advance" => :advance(parse_leap(arguments) else fail bad("advance takes 0 to 3600 seconds"))
@@ -105,6 +109,10 @@ fn only_argument(arguments: [Str]) -> Str? {
 }
 
 fn parse_frame(arguments: [Str]) -> Size? { Size.of(try (try only_argument(arguments)).to_int()) }
+
+fn parse_bump(arguments: [Str]) -> Wobble? {
+  Wobble.of(try parse_angle(try only_argument(arguments)))
+}
 
 fn parse_speed(arguments: [Str]) -> Speed? { Speed.of(try (try only_argument(arguments)).to_int()) }
 

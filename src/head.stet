@@ -2,16 +2,21 @@
 // jumps to whatever is due next, and then `act` decides what to do. The clock starts at `start`.
 import random
 import ./album { Album, Capture, Frame }
-import ./angle { tolerance }
+import ./angle { degree, tolerance }
 import ./camera { Camera, Electronics }
-import ./mount { Mechanics, Mount }
+import ./mount { Mechanics, Mount, Wobble }
 import ./plan { Plan }
 import ./refusal { Refusal }
+
+pub type BumpRate = Int where 0 <= it <= 60
+pub type Percent = Int where 0 <= it <= 100
 
 // The simulated equipment and its surroundings.
 pub data Rig {
   mechanics: Mechanics = Mechanics {},
   electronics: Electronics = Electronics {},
+  bumps: BumpRate = 0,       // how many come at random in a minute of shooting, on average
+  card_errors: Percent = 0,  // the share of writes that fail
   seed: Int = 1,
 }
 
@@ -20,6 +25,7 @@ pub type State = ready | shooting | paused | finished
 pub type Happening =
   | moving(shot: Size)
   | settling(wobble: Int)
+  | bumped(wobble: Int)
   | buffer_full
   | shutter(number: Size, shot: Size)
   | frame(number: Size, frame: Frame)
@@ -36,6 +42,8 @@ pub type Head {
   pub readonly now: Duration = 0s,
   shot: Size = 0,  // the shot that the head last moved to or fired
   has_reported_full: Bool = false,
+  rig: Rig,
+  next_bump_at: Duration? = none,
   rng: random.Rng,
   events: List<Event> = [],
 }
@@ -70,6 +78,7 @@ pub fn Head.new(take plan: Plan, rig: Rig) -> Head {
     plan,
     mount: Mount(rig.mechanics),
     camera: Camera(rig.electronics),
+    rig,
     rng: random.new(rig.seed),
   }
 }
@@ -85,7 +94,7 @@ pub fn Head.pause(edit self) fails Refusal {
 
   if @state is not :shooting { fail Refusal.wrong_state }
   @state = :paused
-  @note(:entered(@state))
+  @announce_state()
 }
 
 pub fn Head.resume(edit self) fails Refusal {
@@ -104,7 +113,15 @@ pub fn Head.retake(edit self, number: Size) fails Refusal {
   if was_finished { @state = :shooting }
   @album.reject(number)
   @note_frame(number)
-  if was_finished { @note(:entered(@state)) }
+  if was_finished { @announce_state() }
+  @act()
+}
+
+// Jolts the tripod, as a footstep or a slammed door does.
+pub fn Head.bump(edit self, size: Wobble) {
+  claim if old @state is :paused { is_held(old self, self) }
+
+  @jolt(size)
   @act()
 }
 
@@ -114,7 +131,11 @@ spec fn is_held(before: Head, after: Head) -> Bool {
     and (before.mount.is_moving or not after.mount.is_moving)
     and after.mount.pan.motor == before.mount.pan.motor
     and after.mount.tilt.motor == before.mount.tilt.motor
-    and (after.camera.shutter is none or after.camera.shutter == before.camera.shutter)
+    and if after.camera.shutter is some(open) {
+      before.camera.shutter is some(was_open)
+        and open.capture.shot == was_open.capture.shot
+        and open.capture.opened_at == was_open.capture.opened_at
+    }
 }
 
 // Returns the events since the last call, oldest first.
@@ -123,7 +144,9 @@ pub fn Head.take_events(edit self) -> List<Event> { replace(edit @events, []) }
 // Returns when the next thing will happen by itself, if anything will.
 pub fn Head.next_due(self) -> Duration? {
   if @state is :ready { return none }
-  [@camera.shutter?.closes_at, @camera.write_ends_at, @mount.due].filter_map(due => due).min()
+  [@camera.shutter?.closes_at, @camera.write_ends_at, @mount.due, @next_bump_at]
+    .filter_map(due => due)
+    .min()
 }
 
 // Moves the clock to the next thing that's due by `until`, and runs that. If there is no such
@@ -140,6 +163,9 @@ pub fn Head.step(edit self, until: Duration) -> Bool {
     @end_write()
   } else if @mount.due is some(due) and due <= @now {
     @tick_mount()
+  } else if @next_bump_at is some(due) and due <= @now {
+    @jolt(@rng.between(degree / 20, degree))
+    @schedule_bump()
   } else {
     return false
   }
@@ -154,8 +180,29 @@ fn Head.note_frame(edit self, number: Size) { @note(:frame(number, @album.frames
 
 fn Head.shoot(edit self) {
   @state = :shooting
-  @note(:entered(@state))
+  @announce_state()
   @act()
+}
+
+// Call this after each change of state.
+fn Head.announce_state(edit self) {
+  @note(:entered(@state))
+  @schedule_bump()
+}
+
+// Random bumps only come while the head is shooting, so that an idle session has nothing due.
+fn Head.schedule_bump(edit self) {
+  @next_bump_at = if @state is :shooting and @rig.bumps > 0 {
+    @now + @rng.between(1, (2m / @rig.bumps).ms()) * 1ms
+  } else {
+    none
+  }
+}
+
+fn Head.jolt(edit self, size: Wobble) {
+  @mount.bump(size, @now)
+  @camera.shake(@mount.wobble)
+  @note(:bumped(@mount.wobble))
 }
 
 fn Head.end_exposure(edit self, capture: Capture) {
@@ -170,7 +217,7 @@ fn Head.end_write(edit self) {
   proved require @camera.write_ends_at is not none
 
   number = @camera.end_write(@now)
-  @album.finish_saving(number, true)
+  @album.finish_saving(number, @rng.below(100) >= @rig.card_errors)
   @note_frame(number)
 }
 
@@ -207,6 +254,6 @@ fn Head.finish_if_complete(edit self) {
 
   if @camera.buffer.is_empty() and @album.is_complete() {
     @state = :finished
-    @note(:entered(@state))
+    @announce_state()
   }
 }

@@ -1,4 +1,4 @@
-import ./angle { degree }
+import ./album { Status }
 import ./layout { Framing }
 import ./plan { Exposure }
 
@@ -100,4 +100,47 @@ test "a retake waits for the end of a pause, and of the lap" {
   head.resume()
   _ = head.run_for(1m)
   expect head.good_shots() == every_shot[1..] + [0]
+}
+
+test "a bump blurs the open frame, and the head aims again and retakes only that one" {
+  var head = started(Rig {})
+  _ = head.run_for(3s)
+  head.bump(300)
+  expect head.mount.tilt.camera == -89_700
+
+  events = head.run_for(1m)
+  expect events.count(event => event.what is :moving(_)) == 6
+  expect head.album.frames[1].status == :blurred
+  expect head.album.frames[2].capture.shot == 1
+  expect head.album.frames.size == 13
+  expect head.good_shots() == every_shot
+}
+
+test "a tremor blurs the frame only if the wobble passes the tolerance" {
+  (size, status) = each((tolerance, Status.good), (tolerance + 1, Status.blurred))
+  var head = started(Rig { mechanics: Mechanics { wobble: 0 } })
+  _ = head.run_for(2s)
+  head.bump(size)
+  _ = head.run_for(1m)
+  expect head.album.frames[1].status == status
+}
+
+test "a bump while the head settles delays the shutter and spoils nothing" {
+  var head = started(Rig {})
+  _ = head.run_for(2.6s)
+  head.bump(degree)
+  _ = head.run_for(1m)
+  expect head.album.frames[0].capture.opened_at > 3.6s
+  expect head.album.frames.size == 12
+}
+
+test "random bumps and card errors cost one more frame each" {
+  var head = started(Rig { bumps: 20, card_errors: 30 })
+  _ = head.run_for(1h)
+  blurred = head.album.frames.count(frame => frame.status is :blurred)
+  lost = head.album.frames.count(frame => frame.status is :lost)
+  expect blurred > 0 and lost > 0
+  expect head.album.frames.size == 12 + blurred + lost
+  expect head.good_shots().sorted() == every_shot
+  expect head.next_due() is none
 }

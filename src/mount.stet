@@ -44,6 +44,9 @@ fn Axis.aim(edit self, target: Int) -> Int {
   overshoot + @drive(target)
 }
 
+// Only the slack is free to give, so that's as far as the camera can be knocked.
+fn Axis.knock(edit self, size: Wobble) { @camera = min(@camera + size, @motor + @slack) }
+
 // The pan axis turns freely, so renumber its angle to make `target` at most half a turn away.
 fn Axis.face_shorter_way(edit self, target: Int) {
   shift = (target - @camera + half_turn).floor_div(full_turn) * full_turn
@@ -84,6 +87,19 @@ pub fn Mount.move_to(edit self, direction: Direction, now: Duration) {
   @wobble = min(@wobble + added, max_wobble)
   @is_moving = true
   @due = now + 1s * travel / @mechanics.slew
+}
+
+// A bump that unsettles a stopped mount also knocks the camera off its aim. During a move, the
+// gears are under load and hold it.
+pub fn Mount.bump(edit self, size: Wobble, now: Duration) {
+  claim @wobble >= size and @wobble >= old @wobble
+
+  @wobble = min(@wobble + size, max_wobble)
+  if @due is none { @due = now + swing_time }
+  if not @is_moving and @wobble > tolerance {
+    @pan.knock(size)
+    @tilt.knock(size)
+  }
 }
 
 // Ends the move or the swing that was due at `now`.

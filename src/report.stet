@@ -74,6 +74,7 @@ pub fn event(plan: Plan, happened: Event) -> Text {
       "event moving {time} direction={plan.direction_number(shot)} {angles(plan.direction(shot))}\n"
     }
     :settling(wobble) => "event settling {time} wobble={degrees(wobble)}\n"
+    :bumped(wobble) => "event bumped {time} wobble={degrees(wobble)}\n"
     :buffer_full => "event buffer_full {time}\n"
     :shutter(number, shot) => "event shutter {time} frame={number} {shot_fields(plan, shot)}\n"
     :frame(number, frame) => "event frame {time} {frame_fields(plan, number, frame)}\n"

@@ -38,6 +38,7 @@ fn Session.try_to_run(edit self, request: Command) -> Text fails Refusal {
     :pause => @planned_head().pause()
     :resume => @planned_head().resume()
     :retake(number) => @planned_head().retake(number)
+    :bump(size) => @planned_head().bump(size)
     :cancel => @head = none
     :speed(speed) => @speed = speed
     :advance(leap) => {

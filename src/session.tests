@@ -92,3 +92,10 @@ test "a retake is reported as a rejected frame" {
   expect session.send("retake 3").starts_with("error frame_not_good ")
   expect session.send("advance 60").contains(" frame=12 status=good shot=3 ")
 }
+
+test "a bump is reported, and so is the frame that it blurs" {
+  var session = Session()
+  for line in [small_plan, "start", "advance 3"] { _ = session.send(line) }
+  expect session.send("bump 0.5") == "event bumped time=3.000000 wobble=0.504\nok\n"
+  expect session.send("advance 1").contains(" frame=1 status=blurred shot=1 ")
+}

@@ -11,16 +11,21 @@ import ./refusal { Refusal }
 pub type BumpRate = Int where 0 <= it <= 60
 pub type Percent = Int where 0 <= it <= 100
 
+// A quota, which bounds a panorama's memory however many of its frames are spoiled.
+const max_frames = 50_000
+pub type Battery = Int where 1 <= it <= max_frames
+
 // The simulated equipment and its surroundings.
 pub data Rig {
   mechanics: Mechanics = Mechanics {},
   electronics: Electronics = Electronics {},
-  bumps: BumpRate = 0,       // how many come at random in a minute of shooting, on average
-  card_errors: Percent = 0,  // the share of writes that fail
+  bumps: BumpRate = 0,            // how many come at random in a minute of shooting, on average
+  card_errors: Percent = 0,       // the share of writes that fail
+  battery: Battery = max_frames,  // how many frames the camera can take
   seed: Int = 1,
 }
 
-pub type State = ready | shooting | paused | finished
+pub type State = ready | shooting | paused | finished | battery_empty
 
 pub type Happening =
   | moving(shot: Size)
@@ -108,6 +113,7 @@ pub fn Head.retake(edit self, number: Size) fails Refusal {
 
   if number >= @album.frames.size { fail Refusal.no_such_frame }
   if @album.frames[number].status is not :good { fail Refusal.frame_not_good }
+  if @is_battery_empty() { fail Refusal.battery_empty }
 
   was_finished = @state is :finished
   if was_finished { @state = :shooting }
@@ -233,6 +239,8 @@ fn Head.act(edit self) {
 
   // The current direction is finished first, and any that were passed wait for another lap.
   shot = @album.next_needed(@shot - @plan.exposure_number(@shot)) else return @finish_if_complete()
+  if @is_battery_empty() { return @give_up_once_saved() }
+
   @shot = shot
   if not @mount.points_at(@plan.direction(shot)) {
     @mount.move_to(@plan.direction(shot), @now)
@@ -246,6 +254,17 @@ fn Head.act(edit self) {
     @camera.open_shutter(@mount, shot, @now, @plan.exposure(shot).time, edit @rng)
     @has_reported_full = false
     @note(:shutter(@album.frames.size, shot))
+  }
+}
+
+fn Head.is_battery_empty(self) -> Bool {
+  @album.frames.size + (if @camera.shutter is none { 0 } else { 1 }) >= @rig.battery
+}
+
+fn Head.give_up_once_saved(edit self) {
+  if @camera.buffer.is_empty() {
+    @state = :battery_empty
+    @announce_state()
   }
 }
 

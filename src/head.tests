@@ -144,3 +144,19 @@ test "random bumps and card errors cost one more frame each" {
   expect head.good_shots().sorted() == every_shot
   expect head.next_due() is none
 }
+
+test "a panorama that can never be completed ends with the battery, and isn't called finished" {
+  var head = started(Rig { card_errors: 100, battery: 30 })
+  _ = head.run_for(1h)
+  expect head.state == :battery_empty
+  expect head.album.frames.size == 30
+  expect head.album.frames.all(frame => frame.status is :lost)
+  expect head.next_due() is none
+}
+
+test "a good frame isn't given up when the battery has no charge to replace it" {
+  var head = started(Rig { battery: 12 })
+  _ = head.run_for(1m)
+  expect head.retake(0) fails :battery_empty
+  expect head.state == :finished
+}

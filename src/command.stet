@@ -1,7 +1,9 @@
 // Reads a client's line as a command. Every number's range is checked here.
+import ./camera { BufferSize, WriteTime }
 import ./layout { FieldOfView, Framing, Overlap }
-import ./mount { Wobble }
+import ./mount { Damping, Slack, SlewRate, Wobble }
 import ./plan { Bracket, Exposure, ShutterTime }
+import ./rig { Battery, BumpRate, Percent, Setting }
 
 pub type Leap = Duration where 0s <= it <= 1h
 
@@ -18,6 +20,7 @@ pub type Command =
   | cancel
   | status
   | frames
+  | rig(List<Setting>)
   | bump(Wobble)
   | speed(Speed)
   | advance(Leap)
@@ -36,6 +39,7 @@ pub const help = """
   cancel
   status
   frames
+  rig NAME=VALUE ...
   bump DEGREES
   speed FACTOR
   advance SECONDS
@@ -60,6 +64,7 @@ pub fn parse(line: Str) -> Command fails ParseError {
     "cancel" => without_arguments(:cancel, arguments)
     "status" => without_arguments(:status, arguments)
     "frames" => without_arguments(:frames, arguments)
+    "rig" => :rig(parse_settings(arguments))
     "bump" => :bump(parse_bump(arguments) else fail bad("bump takes 0 to 10 degrees"))
     "speed" =>
       :speed(parse_speed(arguments) else fail bad("speed is a whole number from 0 to 1000"))
@@ -145,4 +150,43 @@ fn parse_shutter_time(text: Str) -> ShutterTime? {
   divisor = try digits.to_int()
   if divisor <= 0 { return none }
   ShutterTime.of((try Millionths.from_ratio(try top.to_int(), divisor, :half_up)).units * 1us)
+}
+
+table SettingName | range: Str {
+  slack           | "0 to 5 degrees"
+  slew            | "1 to 360 degrees a second"
+  wobble          | "0 to 10 degrees"
+  damping         | "a whole percentage from 1 to 100"
+  buffer          | "1 to 1000 frames"
+  write_time      | "0 to 60 seconds"
+  bumps           | "0 to 60 a minute"
+  card_errors     | "a whole percentage from 0 to 100"
+  battery         | "1 to 50000 frames"
+  seed            | "a 64-bit integer"
+}
+
+fn parse_settings(arguments: [Str]) -> List<Setting> fails ParseError {
+  values = named_values(arguments, SettingName.all.map(setting => setting.name))
+  var settings = List<Setting>()
+  for setting in SettingName.all {
+    value = values.get(setting.name) else continue
+    settings.push(parse_setting(setting, value) else fail bad("{setting.name} is {setting.range}"))
+  }
+
+  settings
+}
+
+fn parse_setting(name: SettingName, value: Str) -> Setting? {
+  match name {
+    :slack => :slack(try Slack.of(try parse_angle(value)))
+    :slew => :slew(try SlewRate.of(try parse_angle(value)))
+    :wobble => :wobble(try Wobble.of(try parse_angle(value)))
+    :damping => :damping(try Damping.of(try value.to_int()))
+    :buffer => :buffer(try BufferSize.of(try value.to_int()))
+    :write_time => :write_time(try WriteTime.of(try parse_seconds(value)))
+    :bumps => :bumps(try BumpRate.of(try value.to_int()))
+    :card_errors => :card_errors(try Percent.of(try value.to_int()))
+    :battery => :battery(try Battery.of(try value.to_int()))
+    :seed => :seed(try value.to_int())
+  }
 }

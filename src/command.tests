@@ -47,3 +47,28 @@ test "a plan needs each argument once" {
 test "no value makes the parser panic" (value: Text) {
   _ = parse(plan_with("{each("fov", "overlap", "exposures")}={value}")) catch _ { return }
 }
+
+test "a number out of range is refused" {
+  line = each(
+    "rig slack=5.001",
+    "rig slew=0",
+    "rig wobble=-1",
+    "rig damping=0",
+    "rig buffer=0",
+    "rig write_time=61",
+    "rig bumps=61",
+    "rig card_errors=101",
+    "rig battery=50001",
+    "rig seed=x",
+    "rig legs=3",
+    "bump 10.001",
+    "bump",
+    "speed 1001",
+    "speed 1 2",
+    "advance 3600.000001",
+    "advance -1",
+    "retake -1",
+    "retake 9223372036854775807",
+  )
+  expect parse(line) fails :bad_argument(_)
+}

@@ -3,27 +3,11 @@
 import random
 import ./album { Album, Capture, Frame }
 import ./angle { degree, tolerance }
-import ./camera { Camera, Electronics }
-import ./mount { Mechanics, Mount, Wobble }
+import ./camera { Camera }
+import ./mount { Mount, Wobble }
 import ./plan { Plan }
 import ./refusal { Refusal }
-
-pub type BumpRate = Int where 0 <= it <= 60
-pub type Percent = Int where 0 <= it <= 100
-
-// A quota, which bounds a panorama's memory however many of its frames are spoiled.
-const max_frames = 50_000
-pub type Battery = Int where 1 <= it <= max_frames
-
-// The simulated equipment and its surroundings.
-pub data Rig {
-  mechanics: Mechanics = Mechanics {},
-  electronics: Electronics = Electronics {},
-  bumps: BumpRate = 0,            // how many come at random in a minute of shooting, on average
-  card_errors: Percent = 0,       // the share of writes that fail
-  battery: Battery = max_frames,  // how many frames the camera can take
-  seed: Int = 1,
-}
+import ./rig { Rig }
 
 pub type State = ready | shooting | paused | finished | battery_empty
 

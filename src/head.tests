@@ -1,5 +1,7 @@
 import ./album { Status }
+import ./camera { Electronics }
 import ./layout { Framing }
+import ./mount { Mechanics }
 import ./plan { Exposure }
 
 // Six directions, with two exposures in each.

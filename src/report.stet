@@ -3,6 +3,7 @@ import ./album { Frame }
 import ./angle { Direction }
 import ./head { Event, Head }
 import ./plan { Plan }
+import ./rig { Rig }
 
 type Thousandths = Decimal(3)
 type Millionths = Decimal(6)
@@ -51,6 +52,14 @@ pub fn frames(head: Head) -> Text {
   }
 
   lines + "ok frames={head.album.frames.size}\n"
+}
+
+pub fn settings(chosen: Rig) -> Text {
+  Rig { mechanics, electronics, bumps, card_errors, battery, seed } = chosen
+  "ok slack={degrees(mechanics.slack)} slew={degrees(mechanics.slew)}"
+    + " wobble={degrees(mechanics.wobble)} damping={mechanics.damping}"
+    + " buffer={electronics.buffer} write_time={seconds(electronics.write_time)}"
+    + " bumps={bumps} card_errors={card_errors} battery={battery} seed={seed}\n"
 }
 
 fn activity(head: Head) -> Str {

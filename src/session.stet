@@ -1,15 +1,17 @@
 // One client's simulator. It runs commands, and uses neither the network nor the clock.
 import ./command { Command, Speed }
-import ./head { Head, Rig }
+import ./head { Head }
 import ./plan
 import ./refusal { Refusal }
 import ./report
+import ./rig { Rig }
 
 // A long stretch of time is simulated in batches of this many steps.
 const batch_size = 200
 
 pub type Session {
   head: Head? = none,
+  rig: Rig = Rig {},  // for the next plan
   speed: Speed = 1,
   clock: Duration = 0s,  // the simulated time, which the head catches up with in `next_events`
 }
@@ -27,7 +29,7 @@ fn Session.try_to_run(edit self, request: Command) -> Text fails Refusal {
     :plan(framing, exposures) => {
       if @head?.state is some(:shooting | :paused) { fail Refusal.wrong_state }
       planned = plan.make(framing, exposures) else fail Refusal.too_many_shots
-      @head = Head(planned, Rig {})
+      @head = Head(planned, @rig)
       @clock = 0s
       return report.rows(planned)
     }
@@ -38,6 +40,10 @@ fn Session.try_to_run(edit self, request: Command) -> Text fails Refusal {
     :pause => @planned_head().pause()
     :resume => @planned_head().resume()
     :retake(number) => @planned_head().retake(number)
+    :rig(settings) => {
+      for setting in settings { @rig.apply(setting) }
+      return report.settings(@rig)
+    }
     :bump(size) => @planned_head().bump(size)
     :cancel => @head = none
     :speed(speed) => @speed = speed

@@ -99,3 +99,34 @@ test "a bump is reported, and so is the frame that it blurs" {
   expect session.send("bump 0.5") == "event bumped time=3.000000 wobble=0.504\nok\n"
   expect session.send("advance 1").contains(" frame=1 status=blurred shot=1 ")
 }
+
+test "rig changes only the settings that it names" {
+  var session = Session()
+  expect session.send("rig")
+    == "ok slack=0.400 slew=60.000 wobble=0.800 damping=30 buffer=6 write_time=1.000000"
+      + " bumps=0 card_errors=0 battery=50000 seed=1\n"
+
+  mechanics = "slack=1.000 slew=2.000 wobble=3.000 damping=4"
+  others = "buffer=5 write_time=6.000000 bumps=7 card_errors=8 battery=9 seed=-10"
+  _ = session.send("rig {mechanics}")
+  expect session.send("rig {others}") == "ok {mechanics} {others}\n"
+}
+
+test "a rig takes effect at the next plan" {
+  var session = Session()
+  for line in [small_plan, "rig battery=3", "start"] { _ = session.send(line) }
+  expect session.send("advance 60").contains("state=finished")
+  for line in [small_plan, "start"] { _ = session.send(line) }
+  expect session.send("advance 60").contains("state=battery_empty")
+}
+
+test "a seed repeats a panorama, however its time is cut up" {
+  var whole = Session(), sliced = Session()
+  for line in ["rig bumps=20 card_errors=20 seed=5", small_plan, "start"] {
+    expect whole.send(line) == sliced.send(line)
+  }
+
+  _ = whole.send("advance 111")
+  for _ in 0..300 { _ = sliced.send("advance 0.37") }
+  expect whole.send("frames") == sliced.send("frames")
+}

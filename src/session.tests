@@ -130,3 +130,101 @@ test "a seed repeats a panorama, however its time is cut up" {
   for _ in 0..300 { _ = sliced.send("advance 0.37") }
   expect whole.send("frames") == sliced.send("frames")
 }
+
+// Plays the app. It knows only the lines that it's sent, and checks the rules against each one.
+type Watcher {
+  buffer_size: Int,
+  planned: Map<Text, (F64, F64)> = Map(),   // the yaw and pitch for each direction and exposure
+  frames: Map<Text, (Text, Text)> = Map(),  // each frame's direction and exposure, and its status
+  state: Text = "ready",
+  was_shaken: Bool = false,
+}
+
+fn field(line: Str, name: Str) -> Text {
+  word = line.words().first_where(each_word => each_word.starts_with("{name}="))
+  (word else panic("{line} has no {name}")).trim_prefix("{name}=")
+}
+
+fn number(line: Str, name: Str) -> F64 { field(line, name).to_float() else panic("not a number") }
+
+fn shot_in(line: Str) -> Text { "{field(line, "direction")} {field(line, "exposure")}" }
+
+fn Watcher.statuses(self, shot: Str) -> List<Text> {
+  @frames.values().filter(frame => frame.0 == shot).map(frame => frame.1)
+}
+
+fn Watcher.count(self, status: Str) -> Int { @frames.count((_, frame) => frame.1 == status) }
+
+fn Watcher.see(edit self, line: Str) {
+  match line.words().list() {
+    ["planned", ..] => @planned[shot_in(line)] = (number(line, "yaw"), number(line, "pitch"))
+    ["event", "state", ..] => {
+      @state = field(line, "state")
+      if @state == "finished" {
+        for shot, _ in @planned {
+          expect @statuses(shot).count(status => status == "good") == 1
+        }
+      }
+    }
+    ["event", "moving", ..] => expect @state == "shooting" and @count("open") == 0
+    ["event", "bumped", ..] => @was_shaken = @was_shaken or number(line, "wobble") > 0.02
+    ["event", "shutter", ..] => {
+      expect @state == "shooting" and @count("open") == 0
+      expect @count("saving") < @buffer_size
+      expect @statuses(shot_in(line)).all(status => status is "blurred" | "lost" | "rejected")
+      @frames[field(line, "frame")] = (shot_in(line), "open")
+      @was_shaken = false
+    }
+    ["event", "frame", ..] => @see_frame(line)
+    else => {}
+  }
+}
+
+fn Watcher.see_frame(edit self, line: Str) {
+  (shot, before) = @frames.get(field(line, "frame")) else panic("its shutter never opened")
+  status = field(line, "status")
+  expect shot == shot_in(line)
+  match before {
+    "open" => expect status == if @was_shaken { "blurred" } else { "saving" }
+    "saving" => expect status is "good" | "lost"
+    else => expect before == "good" and status == "rejected"
+  }
+
+  (yaw, pitch) = @planned.get(shot) else panic("that wasn't planned")
+  expect (number(line, "yaw") - yaw).abs() < 0.0205
+    and (number(line, "pitch") - pitch).abs() < 0.0205
+  if status != "blurred" { expect number(line, "wobble") <= 0.02 }
+  @frames[field(line, "frame")] = (shot, status)
+}
+
+type Few = Int where 0 <= it <= 20
+type Step = wait(Few) | pause | resume | bump(Few) | retake(Few)
+
+fn Step.line(self) -> Text {
+  match self {
+    :wait(n) => "advance {(F64(n * n) * 0.037).to_fixed(3)}"
+    :pause => "pause"
+    :resume => "resume"
+    :bump(n) => "bump {(F64(n * n) * 0.005).to_fixed(3)}"
+    :retake(n) => "retake {n}"
+  }
+}
+
+test "an app sees the rules hold, and the panorama finish" (
+  steps: List<Step>,
+  trouble: Few,
+  seed: Int,
+) {
+  var session = Session(), watcher = Watcher { buffer_size: 1 + trouble % 3 }
+  setup = "rig buffer={watcher.buffer_size} bumps={trouble} card_errors={2 * trouble} seed={seed}"
+  script = [setup, small_plan, "shots", "start"]
+    + steps.map(step => step.line())
+    + ["resume", "advance 3600"]
+  for request in script {
+    lines = session.send(request)
+    for line in lines.lines() { watcher.see(line) }
+  }
+
+  expect watcher.state == "finished"
+  expect watcher.planned.size == 12 and watcher.count("good") == 12
+}

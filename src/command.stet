@@ -2,7 +2,7 @@
 import ./camera { BufferSize, WriteTime }
 import ./layout { FieldOfView, Framing, Overlap }
 import ./mount { Damping, Slack, SlewRate, Wobble }
-import ./plan { Bracket, Exposure, ShutterTime }
+import ./plan { Bracket, Exposure, Label, ShutterTime }
 import ./rig { Battery, BumpRate, Percent, Setting }
 
 pub type Leap = Duration where 0s <= it <= 1h
@@ -134,7 +134,8 @@ fn parse_overlap(text: Str) -> Overlap? { Overlap.of(try text.to_int()) }
 
 fn parse_bracket(text: Str) -> Bracket fails ParseError {
   var exposures = List<Exposure>()
-  for label in text.split(',') {
+  for written in text.split(',') {
+    label = Label.of(written) else fail bad("an exposure is at most 24 characters")
     time = parse_shutter_time(label)
       else fail bad("an exposure is from 0.000001 to 600 seconds, such as 1/60 or 0.5")
     if exposures.any(other => other.time == time) { fail bad("an exposure is given twice") }

@@ -72,3 +72,10 @@ test "a number out of range is refused" {
   )
   expect parse(line) fails :bad_argument(_)
 }
+
+test "an exposure padded with zeros can't swell every frame's line" {
+  padded = "0".repeat(900) + "1"
+  expect parse(plan_with("exposures={padded}")) fails :bad_argument(
+    "an exposure is at most 24 characters"
+  )
+}

@@ -8,8 +8,10 @@ pub const max_shots = 20_000
 
 pub type ShutterTime = Duration where 1us <= it <= 10m
 
-// The label is the time as the client wrote it, such as 1/60.
-pub data Exposure { label: Text, time: ShutterTime }
+// A shutter time as the client wrote it, such as 1/60. Every frame's line repeats it.
+pub type Label = Text where it.size <= 24
+
+pub data Exposure { label: Label, time: ShutterTime }
 
 pub type Bracket = List<Exposure> where 1 <= it.size <= max_shots
 

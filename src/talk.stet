@@ -17,6 +17,8 @@ pub const options: listener.Options = listener.Options {
   idle_timeout: 30m,  // A person may leave a panorama paused for a while.
   read_timeout: 60s,
   shutdown_timeout: 4s,
+  files_per_connection: 0,
+  memory_per_connection: 32 << 20,  // enough for the largest panorama and its list of frames
   limits: tasks.Limits { cpu: :per_slice(10s), memory: 32 << 20 },
 }
 

@@ -3,6 +3,7 @@
 import exec
 import net
 import settings
+import tasks
 import unix
 
 fn main() {
@@ -13,13 +14,61 @@ fn main() {
     else panic("the server didn't start")
   if Exec.stream(server, :output)?.next() is none { panic("the server didn't start") }
 
-  client = net.connect("127.0.0.1", port)
-  client.add("quit\n".bytes)
-  if (client.next() else []).utf8_lossy() != "ok\n" { panic("wrong reply") }
+  shoot_the_largest_panorama(port)
+  tasks.each_index(20, seed => shoot_in_real_time(port, seed))
 
   // On Windows, :term is a kill.
   stopped = exec.stop(server, :term, 10s)
   if stopped is not :exited(0) and Process.system() is not :windows {
     panic("the server didn't stop cleanly")
   }
+}
+
+// Sends the commands, and returns all that arrives up to a last line that ends with `ending`.
+fn exchange(client: net.Conn, commands: Str, ending: Str) -> Text {
+  client.add(commands.bytes)
+  var received = List<u8>()
+  while not received.ends_with(ending) {
+    received.extend(tasks.limit_waits(60s, () => client.next()) else panic("the server hung up"))
+  }
+
+  received.utf8_lossy()
+}
+
+// Checks that the list of frames has one good frame for each shot, and returns its length.
+fn check_frames(client: net.Conn, shots: Int) -> Int {
+  listing = exchange(client, "frames\nquit\n", "\nok\n")
+  frames = listing.lines().filter(line => line.starts_with("taken "))
+  good = frames.filter(line => line.contains(" status=good "))
+  good_shots = Set.of(good.filter_map(line => line.words().get(3)))
+  if good.size != shots or good_shots.size != shots { panic("not one good frame for each shot") }
+  frames.size
+}
+
+// This has all of the 20,000 shots that a plan may, and nearly all of the 50,000 frames.
+fn shoot_the_largest_panorama(port: net.Port) {
+  client = net.connect("127.0.0.1", port)
+  exposures = List.filled_by(100, i => "1/{i + 100}").join(",")
+  _ = exchange(
+    client,
+    "speed 0\nrig slew=360 wobble=0 write_time=0.02 buffer=1000 card_errors=59\n"
+      + "plan fov=13x20 overlap=0 exposures={exposures}\nshots\n",
+    "\nok shots=20000\n",
+  )
+
+  events = exchange(client, "start\nadvance 3600\n", "\nok time=3600.000000\n")
+  if not events.contains("state=finished") { panic("the panorama didn't finish") }
+  if check_frames(client, 20_000) < 48_000 { panic("too few frames were spoiled") }
+}
+
+fn shoot_in_real_time(port: net.Port, seed: Int) {
+  client = net.connect("127.0.0.1", port)
+  _ = exchange(
+    client,
+    "speed 200\nrig bumps=10 card_errors=10 seed={seed}\n"
+      + "plan fov=53x74 overlap=25 exposures=1/60,1/15,1/4\nstart\n",
+    "state=finished\n",
+  )
+
+  _ = check_frames(client, 90)
 }

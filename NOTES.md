@@ -18,3 +18,23 @@ SPEC.md is a short brief. These are the readings that were chosen, and the owner
 4. Only spoiled frames are retaken, and a frame that was shaken is never called good.
 5. While I have paused the head, it starts no move and no exposure.
 6. The camera is never fired with a full buffer.
+
+## Other rules that a user would notice
+- A plan always has one frame straight down, one straight up and a row on the horizon. It's shot
+  from the floor up, with all of a direction's exposures together, in the order given.
+- A spoiled shot in the current direction is retaken at once. One in a direction that the head has
+  left waits until it has been through the rest.
+- A blurred frame is dropped without entering the buffer, but it uses the battery.
+- A panorama is `finished` only once the buffer is empty, and never while it's paused.
+- `plan` is refused while a panorama is shooting or paused. Otherwise it replaces the last one.
+- The head doesn't give up on a shot. It waits as long as it takes to settle, and retakes until the
+  battery is empty. After that, nothing more can be shot, and `retake` is refused.
+- The clock stands still until `start`, so `advance` is refused before then. Random bumps come only
+  while the head is shooting.
+- A frame's yaw isn't wrapped, so one planned at 0 may be reported as -0.012.
+- An exposure lasts from 1 µs to 10 minutes, is rounded to a microsecond, and is echoed as it was
+  written, in up to 24 characters. Two that are equally long are refused.
+- A line has at most 1,024 bytes, and blank ones are ignored. A client that closes its sending side
+  ends its session.
+- A client is dropped after 30 minutes in which it sent nothing and its head did nothing, or after a
+  minute in the middle of a line.

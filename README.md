@@ -1,4 +1,107 @@
 # Motorized Panorama Head
 
 A TCP server that plays a motorized panorama head and its camera, for developing the app that
-drives them.
+drives them. It plans overlapping shots of a whole room, simulates gear slack, wobble and a filling
+buffer, retakes the frames that were spoiled, and reports each frame's angles and status.
+
+    stet build
+    tmp/main --listen 127.0.0.1:9000
+
+Each connection gets a head of its own. There's no sign-in, and nothing is saved. This shoots a room
+with an upright 24 mm lens, at 50 times real speed, on a shaky floor:
+
+```python
+import socket
+
+head = socket.create_connection(("127.0.0.1", 9000))
+head.sendall(b"""speed 50
+rig bumps=10 card_errors=5
+plan fov=53x74 overlap=25 exposures=1/60,1/15,1/4
+start
+""")
+for line in head.makefile():
+    print(line, end="")
+    if "state=finished" in line:
+        break
+```
+
+## The protocol
+Send one command on each line. A reply's last line is `ok`, maybe with fields, or
+`error CODE advice`, and an error changes nothing. Lines that begin with `event` come as things
+happen, and those that a command causes come before its reply. Angles are in degrees and times in
+seconds. Pitch 0 is the horizon, and 90 is the ceiling. Everything is numbered from 0.
+
+A *shot* is one exposure in one direction, and a *frame* is one try at a shot.
+
+| Command | What it does |
+|-|-|
+| `plan fov=53x74 overlap=25 exposures=1/60,0.5` | Plans a panorama, and sends a `row` line for each row. `fov` is the width and height as mounted, from 1 to 179. `overlap` is a whole percentage. Up to 20,000 shots |
+| `shots` | Sends a `planned` line for each shot, with its angles |
+| `start` | Starts shooting, and the panorama's clock |
+| `pause`, `resume` | A pause lets the current move or exposure end, and the buffer empty |
+| `retake FRAME` | Rejects a good frame, and takes its shot again. A finished panorama goes back to shooting |
+| `cancel` | Discards the panorama |
+| `status` | Gives the state, what the head is doing, and the counts of frames |
+| `frames` | Sends a `taken` line for each frame, with its angles and status |
+| `rig NAME=VALUE ...` | Changes the equipment for the next `plan`, and shows all of its settings |
+| `bump DEGREES` | Jolts the tripod now, by up to 10 |
+| `speed FACTOR` | Runs the clock up to 1000 times faster than real time. 0 stops it, for repeatable tests |
+| `advance SECONDS` | Moves the clock forward at once, by up to an hour |
+| `help`, `quit` | Lists the commands, or closes the connection |
+
+The events look like this. There are also `event buffer_full` and `event bumped`.
+
+    event state time=0.000000 state=shooting
+    event moving time=0.000000 direction=0 yaw=0.000 pitch=-90.000
+    event settling time=1.513333 wobble=0.800
+    event shutter time=2.613333 frame=0 shot=0 direction=0 exposure=1/100
+    event frame time=2.623333 frame=0 status=saving shot=0 direction=0 exposure=1/100 yaw=0.006 pitch=-89.999 wobble=0.014 opened=2.613333
+
+- **States** are `idle` (no plan), `ready`, `shooting`, `paused`, `finished` and `battery_empty`.
+- **A frame** is `blurred` if it was shaken, and otherwise `saving` until it turns out `good` or
+  `lost`. A retake makes a good one `rejected`. Its angles are where the camera really pointed as
+  the shutter opened, and `wobble` is the most that it shook while open.
+- **The head has settled** once its motors have stopped and it wobbles by 0.02° or less.
+- **Errors** are `bad_argument`, `no_plan`, `too_many_shots`, `wrong_state`, `no_such_frame`,
+  `frame_not_good`, `battery_empty` and `unknown_command`, which also closes the connection.
+- **When the server hangs up,** it sends `bye` and `idle`, `line_too_long`, `server_full` or
+  `shutting_down`.
+
+| `rig` setting | Default | Meaning |
+|-|-|-|
+| `slack` | 0.4 | The gears' slack. A move backward overshoots by this and returns, and a bump can knock the camera this far |
+| `slew` | 60 | Degrees that a motor turns in a second |
+| `wobble` | 0.8 | The wobble after a move of 30° or more |
+| `damping` | 30 | The percentage of the wobble that dies in each 0.1 s |
+| `buffer` | 6 | Frames that the camera's buffer holds |
+| `write_time` | 1 | Seconds to write a frame to the card |
+| `bumps` | 0 | Random bumps in a minute of shooting |
+| `card_errors` | 0 | The percentage of writes that fail |
+| `battery` | 50000 | Frames that the camera can take in one panorama |
+| `seed` | 1 | The same seed, with the same commands at the same simulated times, gives the same frames |
+
+## What's proved, and what's tested
+Proved, for every plan, rig and order of commands:
+- Neighboring rows overlap by at least the requested share of the frame's height, even if each is
+  0.02° off. Within a row, frames are spaced closely enough for how far each one reaches. Working
+  out that reach takes trigonometry, so the overlap within a row, and that no hole is left, are only
+  tested, against separate geometry. So is turning the rows into a list of directions.
+- The rows run from straight down to straight up, and none has more directions than its neighbor
+  nearer the horizon.
+- The shutter only opens once the head has settled, within 0.02° of the planned yaw and pitch, and
+  with room in the buffer. The motors are still while it's open.
+- A finished panorama has exactly one good frame for each planned direction and exposure.
+- The shutter only opens for a shot whose earlier frames were all spoiled. A frame that shook by
+  more than 0.02° is always marked blurred.
+- A paused head starts no move and no exposure.
+
+Only tested: that a panorama does finish, that a plan which fits isn't refused, the timing of moves
+and writes, reading commands, writing replies and events, and the connections. One test plays the
+app, and checks the rules from the lines alone under random pauses, bumps and retakes. test/run.stet
+runs the largest panorama through the built server. Arithmetic, indexes, and that only a buffered
+frame gets written are checked at run time, where a failure would end just that connection.
+
+## The code
+- **Planning:** optics (what a lens sees), layout (rows and directions) and plan (shots).
+- **Simulation:** mount, camera, album (frames and their status), rig, and head, which runs them.
+- **Protocol:** command (reading), report (writing), session (one client) and talk (its socket).

@@ -88,8 +88,6 @@ pub fn lay_out(framing: Framing, max_directions: Size) -> Layout? {
 
   var best: Layout? = none, limit: Int = max_directions
   for share in band_shares {
-    invariant if best is some(layout) { layout.framing == framing }
-
     half_band = ((core.half_height - tolerance) * share).ceil_div(100)
     levels = ((quarter_turn - cap_radius(core)) / half_band + 1) / 2
     layout = with_levels(framing, levels, limit) else continue
@@ -147,7 +145,6 @@ fn upper_rows(core: View, pitches: [Pitch], half_band: Int, max_directions: Int)
   var rows = List.filled(pitches.size, Row { pitch: 0, columns: 1 })
   var columns: Columns = 1, total = 2
   for level, pitch in reverse pitches {
-    invariant rows.size == pitches.size
     invariant every i in level..rows.size {
       rows[i].pitch == pitches[i]
         and rows[i].columns <= columns

@@ -31,7 +31,7 @@ pub type Head {
   pub readonly now: Duration = 0s,
   shot: Size = 0,  // the shot that the head last moved to or fired
   has_reported_full: Bool = false,
-  rig: Rig,
+  pub readonly rig: Rig,
   next_bump_at: Duration? = none,
   rng: random.Rng,
   events: List<Event> = [],
@@ -55,6 +55,9 @@ pub type Head {
       and @mount.wobble <= open.capture.wobble
   }
 
+  // A head keeps the plan and the rig that it was made with.
+  claim every method { @plan == old @plan and @rig == old @rig }
+
 spec fn is_on_target(capture: Capture, plan: Plan) -> Bool {
   capture.shot < plan.shot_count()
     and -tolerance <= capture.yaw - plan.direction(capture.shot).yaw <= tolerance
@@ -62,6 +65,9 @@ spec fn is_on_target(capture: Capture, plan: Plan) -> Bool {
 }
 
 pub fn Head.new(take plan: Plan, rig: Rig) -> Head {
+  claim result.plan == plan and result.rig == rig
+  claim result.state is :ready and result.album.frames.is_empty()
+
   Head {
     album: Album(plan.shot_count()),
     plan,

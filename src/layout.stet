@@ -41,7 +41,7 @@ spec fn steps_at_most(row: Row, step: Int) -> Bool {
     and every column in 1..row.columns { row.yaw(column) - row.yaw(column - 1) <= step }
 }
 
-pub type Layout { framing: Framing, half_band: Int, pub readonly rows: List<Row> }
+pub type Layout { pub readonly framing: Framing, half_band: Int, pub readonly rows: List<Row> }
   // The rows run from straight down to straight up.
   claim @rows.size >= 3
   claim @rows[0].pitch == -quarter_turn and @rows[@rows.size - 1].pitch == quarter_turn

@@ -1,7 +1,7 @@
 // A panorama's shots. A *shot* is one exposure in one direction, and a *frame* is one try at a
 // shot. Shots are numbered in the order that they're first tried, a direction at a time.
 import ./angle { Direction }
-import ./layout { Framing, Row }
+import ./layout { Framing, Layout }
 
 // A quota, which bounds the memory that one connection holds.
 pub const max_shots = 20_000
@@ -16,15 +16,20 @@ pub data Exposure { label: Label, time: ShutterTime }
 pub type Bracket = List<Exposure> where 1 <= it.size <= max_shots
 
 pub type Plan {
-  pub readonly rows: List<Row>,
+  pub readonly layout: Layout,
   pub readonly directions: List<Direction>,
   pub readonly exposures: Bracket,
 }
+  claim @directions == @layout.directions()
 
 // Returns none if the panorama would have more than `max_shots`.
 pub fn make(framing: Framing, take exposures: Bracket) -> Plan? {
+  claim if result is some(plan) {
+    plan.layout.framing == framing and plan.exposures == exposures
+  }
+
   chosen = try layout.lay_out(framing, max_shots / exposures.size)
-  Plan { rows: chosen.rows, directions: chosen.directions(), exposures }
+  Plan { layout: chosen, directions: chosen.directions(), exposures }
 }
 
 pub fn Plan.shot_count(self) -> Size { @directions.size * @exposures.size }
@@ -44,4 +49,8 @@ pub proof fn one_shot_for_each_pair(plan: Plan, direction: Size, exposure: Size,
   claim direction * plan.exposures.size + exposure < plan.shot_count()
   claim (plan.direction_number(shot) == direction and plan.exposure_number(shot) == exposure)
     == (shot == direction * plan.exposures.size + exposure)
+  claim if shot == direction * plan.exposures.size + exposure {
+    plan.direction(shot) == plan.directions[direction]
+      and plan.exposure(shot) == plan.exposures[exposure]
+  }
 }

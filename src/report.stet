@@ -29,11 +29,12 @@ fn frame_fields(plan: Plan, number: Size, frame: Frame) -> Text {
 
 pub fn rows(plan: Plan) -> Text {
   var lines = ""
-  for row in plan.rows {
+  for row in plan.layout.rows {
     lines.add("row pitch={degrees(row.pitch)} directions={row.columns}\n")
   }
 
-  lines + "ok rows={plan.rows.size} directions={plan.directions.size} shots={plan.shot_count()}\n"
+  row_count = plan.layout.rows.size
+  lines + "ok rows={row_count} directions={plan.directions.size} shots={plan.shot_count()}\n"
 }
 
 pub fn shots(plan: Plan) -> Text {

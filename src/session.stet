@@ -25,6 +25,14 @@ pub fn Session.run(edit self, request: Command) -> Text {
 }
 
 fn Session.try_to_run(edit self, request: Command) -> Text fails Refusal {
+  // The head shoots with the lens, overlap, exposures and rig that the client asked for.
+  claim if succeeds and request is :plan(framing, exposures) {
+    @head is some(made)
+      and made.plan.layout.framing == framing
+      and made.plan.exposures == exposures
+      and made.rig == old @rig
+  }
+
   match request {
     :plan(framing, exposures) => {
       if @head?.state is some(:shooting | :paused) { fail Refusal.wrong_state }

@@ -7,6 +7,8 @@
 import ./angle { Direction, Pitch, Yaw, degree, full_turn, half_turn, quarter_turn, tolerance }
 import ./optics { View }
 
+part proofs/layout
+
 pub type FieldOfView = Int where degree <= it <= 179 * degree
 pub type Overlap = Int where 0 <= it <= 99  // in percent
 
@@ -179,8 +181,60 @@ fn Layout.direction_count(self) -> Int { @rows.sum(row => row.columns) }
 // Lists the directions in the order that they're shot. Yaw and pitch only ever go forward, which
 // keeps the gears' slack taken up.
 pub fn Layout.directions(self) -> List<Direction> {
-  @rows.flat_map(row => List.filled_by(row.columns, column => Direction {
-    yaw: row.yaw(column),
-    pitch: row.pitch,
-  }))
+  claim result.size == @rows.sum(row => row.columns)
+  claim every row in @rows {
+    every direction in row.directions() { result.has(direction) }
+  }
+
+  // No direction is listed twice.
+  claim goes_forward(result)
+
+  proof rows_are_listed(@rows)
+  @rows.flat_map(row => row.directions())
+}
+
+fn Row.directions(self) -> List<Direction> {
+  claim never panics
+  claim result.size == @columns
+  claim every column, direction in result {
+    direction.yaw == @yaw(column) and direction.pitch == @pitch
+  }
+
+  claim goes_forward(result)
+
+  List.filled_by(@columns, column => Direction { yaw: @yaw(column), pitch: @pitch })
+}
+
+spec fn goes_forward(directions: [Direction]) -> Bool {
+  every j in 0..directions.size {
+    every i in 0..j { comes_before(directions[i], directions[j]) }
+  }
+}
+
+spec fn comes_before(a: Direction, b: Direction) -> Bool {
+  a.pitch < b.pitch or (a.pitch == b.pitch and a.yaw < b.yaw)
+}
+
+// Whether the core of a frame aimed at `aim` reaches `point`, even if it's off by the tolerance.
+spec fn Layout.reaches(self, aim: Direction, point: Direction) -> Bool {
+  core = @framing.core()
+  rise = (point.pitch - aim.pitch).abs()
+  turn = (point.yaw - aim.yaw).abs()
+  if aim.pitch.abs() == quarter_turn {
+    rise + tolerance <= min(core.half_width, core.half_height)
+  } else {
+    rise <= @half_band
+      and min(turn, full_turn - turn) + tolerance <= core.yaw_reach(aim.pitch.abs(), @half_band)
+  }
+}
+
+// Every point of the room is in the core of a frame that is shot.
+pub proof fn leaves_no_hole(layout: Layout, point: Direction) {
+  claim any aim in layout.directions() { layout.reaches(aim, point) }
+
+  if point.pitch.abs() >= quarter_turn - cap_radius(layout.framing.core()) {
+    pole_reaches(layout, point)
+  } else {
+    row_reaches(layout, band_with(layout, point.pitch, layout.rows.size - 2), point)
+  }
 }

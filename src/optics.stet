@@ -12,6 +12,7 @@ pub data View { half_width: Int, half_height: Int }
 // its own, even if it's tilted by the tolerance. Returns 0 if it doesn't see the whole band.
 pub fn View.yaw_reach(self, pitch: Int, half_band: Int) -> Int {
   claim 0 <= result < quarter_turn
+  claim if result > 0 { @sees_band(pitch, half_band, result) }
 
   var seen = 0, unseen = quarter_turn
   if not @sees_band(pitch, half_band, 0) { return 0 }

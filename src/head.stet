@@ -55,13 +55,56 @@ pub type Head {
       and @mount.wobble <= open.capture.wobble
   }
 
+  // The clock never runs past something that's due.
+  claim is_none_due_before(@camera, @mount, @next_bump_at, @now)
+
+  // The shutter is set for its own shot's exposure.
+  claim if @camera.shutter is some(open) {
+    open.closes_at == open.capture.opened_at + @plan.exposure(open.capture.shot).time
+      and open.capture.opened_at <= @now
+  }
+
   // A head keeps the plan and the rig that it was made with.
   claim every method { @plan == old @plan and @rig == old @rig }
+
+  // The clock never goes back, and each exposure runs from the time on its frame to its full
+  // length.
+  claim every method { @now >= old @now and keeps_time(old self, self) }
 
 spec fn is_on_target(capture: Capture, plan: Plan) -> Bool {
   capture.shot < plan.shot_count()
     and -tolerance <= capture.yaw - plan.direction(capture.shot).yaw <= tolerance
     and -tolerance <= capture.pitch - plan.direction(capture.shot).pitch <= tolerance
+}
+
+spec fn is_none_due_before(camera: Camera, mount: Mount, bump: Duration?, time: Duration) -> Bool {
+  (camera.shutter?.closes_at else time) >= time
+    and (camera.write_ends_at else time) >= time
+    and (mount.due else time) >= time
+    and (bump else time) >= time
+}
+
+spec fn keeps_time(before: Head, after: Head) -> Bool {
+  is_same_frame = after.album.frames.size == before.album.frames.size
+  if before.camera.shutter is some(was_open) and is_same_frame {
+    after.camera.shutter is some(open) and continues(was_open.capture, open.capture)
+  } else {
+    (if after.camera.shutter is some(open) { open.capture.opened_at == after.now })
+      and (is_same_frame or has_ended_on_time(before, after))
+  }
+}
+
+// Whether the frame that was open, and no other, has entered the album just as its time ran out.
+spec fn has_ended_on_time(before: Head, after: Head) -> Bool {
+  before.camera.shutter is some(was_open)
+    and after.now == was_open.closes_at
+    and after.album.frames.size == before.album.frames.size + 1
+    and continues(was_open.capture, after.album.frames[before.album.frames.size].capture)
+}
+
+// Whether it's the same exposure, which may have been shaken since.
+spec fn continues(earlier: Capture, later: Capture) -> Bool {
+  later == Capture { ..earlier, wobble: later.wobble } and later.wobble >= earlier.wobble
 }
 
 pub fn Head.new(take plan: Plan, rig: Rig) -> Head {
@@ -137,8 +180,20 @@ spec fn is_held(before: Head, after: Head) -> Bool {
 // Returns the events since the last call, oldest first.
 pub fn Head.take_events(edit self) -> List<Event> { replace(edit @events, []) }
 
+// Whether a move, a swing, an exposure or a write is under way.
+spec fn Head.is_working(self) -> Bool {
+  @mount.due is not none or @camera.shutter is not none or @camera.write_ends_at is not none
+}
+
 // Returns when the next thing will happen by itself, if anything will.
 pub fn Head.next_due(self) -> Duration? {
+  claim if result is some(due) {
+    due >= @now and is_none_due_before(@camera, @mount, @next_bump_at, due)
+  }
+
+  claim (result is not none)
+    == (@state is not :ready and (@is_working() or @next_bump_at is not none))
+
   if @state is :ready { return none }
   [@camera.shutter?.closes_at, @camera.write_ends_at, @mount.due, @next_bump_at]
     .filter_map(due => due)
@@ -202,7 +257,9 @@ fn Head.jolt(edit self, size: Wobble) {
 }
 
 fn Head.end_exposure(edit self, capture: Capture) {
-  proved require @camera.shutter is some(open) and open.capture == capture
+  proved require @camera.shutter is some(open)
+    and open.capture == capture
+    and open.closes_at == @now
 
   number = @album.add(capture)
   @camera.close_shutter(if @album.frames[number].status is :saving { number } else { none }, @now)
@@ -218,6 +275,8 @@ fn Head.end_write(edit self) {
 }
 
 fn Head.tick_mount(edit self) {
+  proved require @mount.due == @now
+
   was_moving = @mount.is_moving
   @mount.tick(@now)
   if was_moving and not @mount.is_settled() { @note(:settling(@mount.wobble)) }

@@ -2,13 +2,16 @@ import ./album { Status }
 import ./camera { Electronics }
 import ./layout { Framing }
 import ./mount { Mechanics }
-import ./plan { Exposure }
+import ./plan { Bracket, Exposure }
 
-// Six directions, with two exposures in each.
-fn small_plan() -> Plan {
+// Six directions.
+fn plan_with(take exposures: Bracket) -> Plan {
   framing = Framing { width: 120 * degree, height: 140 * degree, overlap: 10 }
-  plan.make(framing, [Exposure { label: "1/100", time: 10ms }, Exposure { label: "1", time: 1s }])
-    else panic("that isn't too many")
+  plan.make(framing, exposures) else panic("that isn't too many")
+}
+
+fn small_plan() -> Plan {
+  plan_with([Exposure { label: "1/100", time: 10ms }, Exposure { label: "1", time: 1s }])
 }
 
 fn started(rig: Rig) -> Head {
@@ -161,4 +164,16 @@ test "a good frame isn't given up when the battery has no charge to replace it" 
   _ = head.run_for(1m)
   expect head.retake(0) fails :battery_empty
   expect head.state == :finished
+}
+
+test "each frame of a bracket is open for its own exposure" {
+  times = [4s, 10ms, 10m, 1us]
+  var head = Head(plan_with(times.map(time => Exposure { label: "any", time })), Rig {})
+  head.start()
+  open_times = head.run_for(2h).filter_map(event => match event.what {
+    :frame(_, frame) if frame.status is :saving => event.at - frame.capture.opened_at
+    else => none
+  })
+
+  expect open_times == List.filled_by(6 * times.size, shot => times[shot % times.size])
 }

@@ -104,6 +104,8 @@ pub fn Mount.bump(edit self, size: Wobble, now: Duration) {
 
 // Ends the move or the swing that was due at `now`.
 pub fn Mount.tick(edit self, now: Duration) {
+  // Only time settles the mount, so nothing can hurry it.
+  proved require @due == now
   claim not @is_moving and @wobble <= old @wobble
   claim @pan == old @pan and @tilt == old @tilt
 

@@ -55,6 +55,13 @@ pub type Head {
       and @mount.wobble <= open.capture.wobble
   }
 
+  // The frames, with the open one, stay within the battery. The head only gives up once it has
+  // used all of that, saved what it could, and still lacks a shot.
+  claim @album.frames.size + (if @camera.shutter is none { 0 } else { 1 }) <= @rig.battery
+  claim if @state is :battery_empty {
+    @album.frames.size == @rig.battery and @camera.buffer.is_empty() and @album.is_taken.has(false)
+  }
+
   // The clock never runs past something that's due.
   claim is_none_due_before(@camera, @mount, @next_bump_at, @now)
 
@@ -142,6 +149,11 @@ pub fn Head.resume(edit self) fails Refusal {
 
 // Rejects a good frame, as when someone walked through it. A finished head goes back to work.
 pub fn Head.retake(edit self, number: Size) fails Refusal {
+  // Any good frame can be retaken, if there's charge left once the open frame has used its share.
+  claim succeeds
+    == old (number < @album.frames.size
+      and @album.frames[number].status is :good
+      and @album.frames.size + (if @camera.shutter is none { 0 } else { 1 }) < @rig.battery)
   claim if old @state is :paused { is_held(old self, self) }
 
   if number >= @album.frames.size { fail Refusal.no_such_frame }
@@ -311,6 +323,8 @@ fn Head.is_battery_empty(self) -> Bool {
 }
 
 fn Head.give_up_once_saved(edit self) {
+  proved require @album.frames.size == @rig.battery and @album.is_taken.has(false)
+
   if @camera.buffer.is_empty() {
     @state = :battery_empty
     @announce_state()

@@ -177,3 +177,10 @@ test "each frame of a bracket is open for its own exposure" {
 
   expect open_times == List.filled_by(6 * times.size, shot => times[shot % times.size])
 }
+
+test "a retake is refused while the battery's last frame is still open" {
+  var head = started(Rig { battery: 3 })
+  while head.camera.shutter?.capture.shot != 2 { expect head.step(1m) }
+  expect head.good_shots() == [0, 1]
+  expect head.retake(0) fails :battery_empty
+}

@@ -15,7 +15,7 @@ pub data Electronics {
 pub data OpenShutter { capture: Capture, closes_at: Duration }
 
 pub type Camera {
-  electronics: Electronics,
+  pub readonly electronics: Electronics,
   pub readonly shutter: OpenShutter? = none,
   pub readonly buffer: List<Size> = [],  // frame numbers, oldest first
   pub readonly write_ends_at: Duration? = none,

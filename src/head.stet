@@ -37,6 +37,7 @@ pub type Head {
   events: List<Event> = [],
 }
   claim @album.is_taken.size == @plan.shot_count()
+  claim @mount.mechanics == @rig.mechanics and @camera.electronics == @rig.electronics
 
   // A finished panorama has exactly one good frame for each shot.
   claim if @state is :finished {
@@ -53,6 +54,12 @@ pub type Head {
       and not @album.is_taken[open.capture.shot]
       and not @mount.is_moving
       and @mount.wobble <= open.capture.wobble
+  }
+
+  // A knock can't turn the camera during an exposure without blurring the frame.
+  claim if @camera.shutter is some(open) and open.capture.wobble <= tolerance {
+    @mount.pan.camera == @plan.direction(open.capture.shot).yaw
+      and @mount.tilt.camera == @plan.direction(open.capture.shot).pitch
   }
 
   // The frames, with the open one, stay within the battery. The head only gives up once it has

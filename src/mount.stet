@@ -56,7 +56,7 @@ fn Axis.face_shorter_way(edit self, target: Int) {
 
 // During a move, the axes already hold the angles at which it will end.
 pub type Mount {
-  mechanics: Mechanics,
+  pub readonly mechanics: Mechanics,
   pub readonly pan: Axis,
   pub readonly tilt: Axis,
   pub readonly is_moving: Bool = false,
@@ -65,6 +65,9 @@ pub type Mount {
 }
   // The head is never left waiting for a mount that has nothing due.
   claim if @is_moving or @wobble > 0 { @due is not none }
+
+  // Both axes have the rig's slack.
+  claim @pan.slack == @mechanics.slack and @tilt.slack == @mechanics.slack
 
 pub fn Mount.new(mechanics: Mechanics) -> Mount {
   Mount { mechanics, pan: Axis { slack: mechanics.slack }, tilt: Axis { slack: mechanics.slack } }
@@ -80,6 +83,7 @@ pub fn Mount.is_settled(self) -> Bool { not @is_moving and @wobble <= tolerance 
 pub fn Mount.move_to(edit self, direction: Direction, now: Duration) {
   // The camera ends up exactly where it was sent, whatever the slack.
   claim @is_moving and @points_at(direction)
+  claim @wobble >= old @wobble
 
   @pan.face_shorter_way(direction.yaw)
   travel = max(@pan.aim(direction.yaw), @tilt.aim(direction.pitch))
@@ -93,6 +97,12 @@ pub fn Mount.move_to(edit self, direction: Direction, now: Duration) {
 // gears are under load and hold it.
 pub fn Mount.bump(edit self, size: Wobble, now: Duration) {
   claim @wobble >= size and @wobble >= old @wobble
+  claim @is_moving == old @is_moving
+  claim if @is_moving or @wobble <= tolerance {
+    @pan == old @pan and @tilt == old @tilt
+  } else {
+    is_knocked(old @pan, @pan, size) and is_knocked(old @tilt, @tilt, size)
+  }
 
   @wobble = min(@wobble + size, max_wobble)
   if @due is none { @due = now + swing_time }
@@ -100,6 +110,12 @@ pub fn Mount.bump(edit self, size: Wobble, now: Duration) {
     @pan.knock(size)
     @tilt.knock(size)
   }
+}
+
+// Whether the motor held, and the camera went as far as the bump or to the end of the slack.
+spec fn is_knocked(before: Axis, after: Axis, size: Wobble) -> Bool {
+  after.motor == before.motor
+    and after.camera - before.camera == min(size, before.motor + before.slack - before.camera)
 }
 
 // Ends the move or the swing that was due at `now`.

@@ -42,3 +42,18 @@ test "a longer move takes longer to settle" {
 
   expect now == settled_at
 }
+
+test "a bump knocks both axes, as far as the slack lets it" {
+  (size, knock) = each((tolerance, 0), (tolerance + 1, tolerance + 1), (300, 300), (degree, 400))
+  var mount = Mount(Mechanics { slack: 400 })
+  mount.bump(size, 0s)
+  expect mount.pan.camera == knock and mount.tilt.camera == knock
+}
+
+test "a bump during a move adds to the wobble, but neither knocks the aim nor ends the move" {
+  var mount = Mount(Mechanics {})
+  mount.move_to(toward(60, 30), 0s)
+  mount.bump(degree, 200ms)
+  expect mount.points_at(toward(60, 30))
+  expect mount.wobble == 1800 and mount.due == 1s
+}

@@ -10,6 +10,9 @@ pub table Status | is_spoiled: Bool {
   rejected       | true   // good until the client asked for a retake
 }
 
+// The claims about retakes rest on that column.
+claim every status: Status { status.is_spoiled == (status is not :saving | :good) }
+
 // What happened while the shutter was open.
 pub data Capture {
   shot: Size,
@@ -34,6 +37,17 @@ pub type Album { pub readonly frames: List<Frame> = [], pub readonly is_taken: L
   claim every frame in @frames {
     (frame.status is :blurred) == (frame.capture.wobble > tolerance)
   }
+
+// Whether every frame is still there as it was, except that one in the buffer may have been
+// written.
+pub spec fn keeps_frames(before: Album, after: Album) -> Bool {
+  after.frames.size >= before.frames.size and every number, was in before.frames {
+    after.frames[number] == was
+      or (was.status is :saving
+        and after.frames[number].capture == was.capture
+        and after.frames[number].status is :good | :lost)
+  }
+}
 
 pub fn Album.new(shot_count: Size) -> Album { Album { is_taken: List.filled(shot_count, false) } }
 
@@ -64,6 +78,7 @@ pub fn Album.is_complete(self) -> Bool {
 // Returns the new frame's number.
 pub fn Album.add(edit self, capture: Capture) -> Size {
   proved require capture.shot < @is_taken.size and not @is_taken[capture.shot]
+  claim result == old @frames.size and @frames[result].status is :saving | :blurred
 
   status: Status = if capture.wobble > tolerance { :blurred } else { :saving }
   @frames.push(Frame { capture, status })

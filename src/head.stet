@@ -47,6 +47,11 @@ pub type Head {
   // Every frame began within the tolerance of its planned direction.
   claim every frame in @album.frames { is_on_target(frame.capture, @plan) }
 
+  // A sound card loses no frame.
+  claim if @rig.card_errors == 0 {
+    every frame in @album.frames { frame.status is not :lost }
+  }
+
   // The shutter is only open for a shot that has no unspoiled frame. Meanwhile the motors are
   // still, and the frame records any wobble.
   claim if @camera.shutter is some(open) {
@@ -80,6 +85,9 @@ pub type Head {
 
   // A head keeps the plan and the rig that it was made with.
   claim every method { @plan == old @plan and @rig == old @rig }
+
+  // A good frame stays good until the client rejects it, and a spoiled one stays spoiled.
+  claim every method except [retake] { album.keeps_frames(old @album, @album) }
 
   // The clock never goes back, and each exposure runs from the time on its frame to its full
   // length.
@@ -156,6 +164,14 @@ pub fn Head.resume(edit self) fails Refusal {
 
 // Rejects a good frame, as when someone walked through it. A finished head goes back to work.
 pub fn Head.retake(edit self, number: Size) fails Refusal {
+  // That frame is rejected, and no other changes.
+  claim if succeeds {
+    @album.frames == (old @album.frames).with_item_at(number, Frame {
+      ..old @album.frames[number],
+      status: :rejected,
+    })
+  }
+
   // Any good frame can be retaken, if there's charge left once the open frame has used its share.
   claim succeeds
     == old (number < @album.frames.size

@@ -47,6 +47,17 @@ pub type Head {
   // Every frame began within the tolerance of its planned direction.
   claim every frame in @album.frames { is_on_target(frame.capture, @plan) }
 
+  // The buffer holds exactly the frames that are being saved, oldest first.
+  claim every number in @camera.buffer {
+    number < @album.frames.size and @album.frames[number].status is :saving
+  }
+  claim every number, frame in @album.frames {
+    if frame.status is :saving { @camera.buffer.has(number) }
+  }
+  claim every j in 0..@camera.buffer.size {
+    every i in 0..j { @camera.buffer[i] < @camera.buffer[j] }
+  }
+
   // A sound card loses no frame.
   claim if @rig.card_errors == 0 {
     every frame in @album.frames { frame.status is not :lost }
@@ -88,6 +99,11 @@ pub type Head {
 
   // A good frame stays good until the client rejects it, and a spoiled one stays spoiled.
   claim every method except [retake] { album.keeps_frames(old @album, @album) }
+
+  // A shooting head always has something due. Its private methods leave that to `act`.
+  claim every pub method {
+    if not (old self).is_stalled() { not @is_stalled() }
+  }
 
   // The clock never goes back, and each exposure runs from the time on its frame to its full
   // length.
@@ -220,6 +236,9 @@ spec fn Head.is_working(self) -> Bool {
   @mount.due is not none or @camera.shutter is not none or @camera.write_ends_at is not none
 }
 
+// A random bump doesn't count as work, since the head mustn't rely on one to wake it.
+pub spec fn Head.is_stalled(self) -> Bool { @state is :shooting and not @is_working() }
+
 // Returns when the next thing will happen by itself, if anything will.
 pub fn Head.next_due(self) -> Duration? {
   claim if result is some(due) {
@@ -319,6 +338,8 @@ fn Head.tick_mount(edit self) {
 
 // Starts the next move or exposure, unless there's something to wait for.
 fn Head.act(edit self) {
+  claim not @is_stalled()
+
   if @state is not :shooting or @mount.is_moving or @camera.shutter is not none { return }
 
   // The current direction is finished first, and any that were passed wait for another lap.

@@ -15,6 +15,8 @@ pub type Session {
   speed: Speed = 1,
   clock: Duration = 0s,  // the simulated time, which the head catches up with in `next_events`
 }
+  // No order of commands leaves the head shooting with nothing due, or ahead of the clock.
+  claim if @head is some(running) { not running.is_stalled() and running.now <= @clock }
 
 pub fn Session.new() -> Session { Session {} }
 
@@ -71,6 +73,8 @@ fn Session.planned_head(self) -> edit Head fails Refusal { @head else fail Refus
 
 // Tells the session how much real time has passed. The clock only runs once the head has started.
 pub fn Session.pass_time(edit self, elapsed: Duration) {
+  require elapsed >= 0s
+
   if @head is some(running) and running.state is not :ready { @clock += elapsed * @speed }
 }
 

@@ -105,6 +105,11 @@ pub type Head {
     if not (old self).is_stalled() { not @is_stalled() }
   }
 
+  // A refusal changes nothing.
+  claim every pub method {
+    if fails { identical(self, old self) }
+  }
+
   // The clock never goes back, and each exposure runs from the time on its frame to its full
   // length.
   claim every method { @now >= old @now and keeps_time(old self, self) }
@@ -160,13 +165,16 @@ pub fn Head.new(take plan: Plan, rig: Rig) -> Head {
 }
 
 pub fn Head.start(edit self) fails Refusal {
+  claim succeeds == (old @state is :ready)
+  claim if succeeds { @state is not :ready | :paused }
+
   if @state is not :ready { fail Refusal.wrong_state }
   @shoot()
 }
 
 // A move, an exposure or a write that is under way runs to its end.
 pub fn Head.pause(edit self) fails Refusal {
-  claim if old @state is :shooting { succeeds and @state is :paused }
+  claim if old @state is :shooting { succeeds and @state is :paused } else { fails }
 
   if @state is not :shooting { fail Refusal.wrong_state }
   @state = :paused
@@ -174,6 +182,9 @@ pub fn Head.pause(edit self) fails Refusal {
 }
 
 pub fn Head.resume(edit self) fails Refusal {
+  claim succeeds == (old @state is :paused)
+  claim if succeeds { @state is not :ready | :paused }
+
   if @state is not :paused { fail Refusal.wrong_state }
   @shoot()
 }

@@ -23,10 +23,16 @@ pub fn Session.new() -> Session { Session {} }
 // Returns the reply, whose last line begins with ok or error. A refusal changes nothing. Call
 // `next_events` until it returns none, both before this and before sending the reply.
 pub fn Session.run(edit self, request: Command) -> Text {
+  claim if Session.try_to_run failed _ {
+    identical(self, old self) and result.starts_with("error ")
+  }
+
   @try_to_run(request) catch reason { "error {reason.name} {reason.advice}\n" }
 }
 
 fn Session.try_to_run(edit self, request: Command) -> Text fails Refusal {
+  claim if fails { identical(self, old self) }
+
   // The head shoots with the lens, overlap, exposures and rig that the client asked for.
   claim if succeeds and request is :plan(framing, exposures) {
     @head is some(made)

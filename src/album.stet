@@ -49,6 +49,12 @@ pub spec fn keeps_frames(before: Album, after: Album) -> Bool {
   }
 }
 
+// Whether that frame has been rejected, and no other has changed.
+pub spec fn rejects_only(before: Album, after: Album, number: Int) -> Bool {
+  before.frames.get(number) is some(was)
+    and after.frames == before.frames.with_item_at(number, Frame { ..was, status: :rejected })
+}
+
 pub fn Album.new(shot_count: Size) -> Album { Album { is_taken: List.filled(shot_count, false) } }
 
 // Returns the first shot from `start` on that needs a frame, going around to the beginning.

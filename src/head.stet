@@ -105,6 +105,11 @@ pub type Head {
     if not (old self).is_stalled() { not @is_stalled() }
   }
 
+  // Only `resume` ends a pause.
+  claim every pub method except [resume] {
+    if old @state is :paused { is_held(old self, self) }
+  }
+
   // A refusal changes nothing.
   claim every pub method {
     if fails { identical(self, old self) }
@@ -174,7 +179,7 @@ pub fn Head.start(edit self) fails Refusal {
 
 // A move, an exposure or a write that is under way runs to its end.
 pub fn Head.pause(edit self) fails Refusal {
-  claim if old @state is :shooting { succeeds and @state is :paused } else { fails }
+  claim if old @state is :shooting { succeeds and is_held(old self, self) } else { fails }
 
   if @state is not :shooting { fail Refusal.wrong_state }
   @state = :paused
@@ -191,20 +196,13 @@ pub fn Head.resume(edit self) fails Refusal {
 
 // Rejects a good frame, as when someone walked through it. A finished head goes back to work.
 pub fn Head.retake(edit self, number: Size) fails Refusal {
-  // That frame is rejected, and no other changes.
-  claim if succeeds {
-    @album.frames == (old @album.frames).with_item_at(number, Frame {
-      ..old @album.frames[number],
-      status: :rejected,
-    })
-  }
+  claim if succeeds { album.rejects_only(old @album, @album, number) }
 
   // Any good frame can be retaken, if there's charge left once the open frame has used its share.
   claim succeeds
     == old (number < @album.frames.size
       and @album.frames[number].status is :good
       and @album.frames.size + (if @camera.shutter is none { 0 } else { 1 }) < @rig.battery)
-  claim if old @state is :paused { is_held(old self, self) }
 
   if number >= @album.frames.size { fail Refusal.no_such_frame }
   if @album.frames[number].status is not :good { fail Refusal.frame_not_good }
@@ -220,14 +218,12 @@ pub fn Head.retake(edit self, number: Size) fails Refusal {
 
 // Jolts the tripod, as a footstep or a slammed door does.
 pub fn Head.bump(edit self, size: Wobble) {
-  claim if old @state is :paused { is_held(old self, self) }
-
   @jolt(size)
   @act()
 }
 
 // Whether a head is still paused, and has started no move and no exposure.
-spec fn is_held(before: Head, after: Head) -> Bool {
+pub spec fn is_held(before: Head, after: Head) -> Bool {
   after.state is :paused
     and (before.mount.is_moving or not after.mount.is_moving)
     and after.mount.pan.motor == before.mount.pan.motor
@@ -269,7 +265,6 @@ pub fn Head.next_due(self) -> Duration? {
 // thing, moves the clock to `until` and returns false.
 pub fn Head.step(edit self, until: Duration) -> Bool {
   require until >= @now
-  claim if old @state is :paused { is_held(old self, self) }
 
   if @state is :ready { return false }
   @now = min(@next_due() else until, until)

@@ -1,4 +1,5 @@
 // One client's simulator. It runs commands, and uses neither the network nor the clock.
+import ./album
 import ./command { Command, Speed }
 import ./head { Head }
 import ./plan
@@ -18,6 +19,19 @@ pub type Session {
   // No order of commands leaves the head shooting with nothing due, or ahead of the clock.
   claim if @head is some(running) { not running.is_stalled() and running.now <= @clock }
 
+  // Without a command, the panorama keeps its plan, its frames and any pause.
+  claim every method except [run, try_to_run, planned_head] { carries_on(old @head, @head, none) }
+
+// Whether it's the same panorama, with no frame rejected and no pause ended unless that was asked.
+spec fn carries_on(before: Head?, after: Head?, request: Command?) -> Bool {
+  was = before else return after is none
+  after is some(now)
+    and now.plan == was.plan
+    and now.rig == was.rig
+    and (request is some(:retake(_)) or album.keeps_frames(was.album, now.album))
+    and (request is some(:resume) or was.state is not :paused or head.is_held(was, now))
+}
+
 pub fn Session.new() -> Session { Session {} }
 
 // Returns the reply, whose last line begins with ok or error. A refusal changes nothing. Call
@@ -32,6 +46,13 @@ pub fn Session.run(edit self, request: Command) -> Text {
 
 fn Session.try_to_run(edit self, request: Command) -> Text fails Refusal {
   claim if fails { identical(self, old self) }
+
+  claim if request is not :plan(..) | :cancel { carries_on(old @head, @head, request) }
+  claim if succeeds and request is :retake(number) {
+    old @head is some(was)
+      and @head is some(now)
+      and album.rejects_only(was.album, now.album, number)
+  }
 
   // The head shoots with the lens, overlap, exposures and rig that the client asked for.
   claim if succeeds and request is :plan(framing, exposures) {

@@ -146,11 +146,16 @@ fn parse_bracket(text: Str) -> Bracket fails ParseError {
 }
 
 fn parse_shutter_time(text: Str) -> ShutterTime? {
+  ShutterTime.of((try parse_rounded(text)).units * 1us)
+}
+
+// Reads a decimal or a fraction, to the nearest millionth.
+fn parse_rounded(text: Str) -> Millionths? {
   (top, bottom) = text.cut('/')
-  digits = bottom else return ShutterTime.of(try parse_seconds(top))
+  digits = bottom else return Millionths.from_float(try top.to_float(), :half_up)
   divisor = try digits.to_int()
   if divisor <= 0 { return none }
-  ShutterTime.of((try Millionths.from_ratio(try top.to_int(), divisor, :half_up)).units * 1us)
+  Millionths.from_ratio(try top.to_int(), divisor, :half_up)
 }
 
 table SettingName | range: Str {

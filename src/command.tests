@@ -79,3 +79,20 @@ test "an exposure padded with zeros can't swell every frame's line" {
     "an exposure is at most 24 characters"
   )
 }
+
+// An app that prints 1/60 as a float sends 0.016666666666666666.
+test parse_shutter_time {
+  "1/16000"              => 63us
+  "0.0000625"            => 63us
+  "6.25e-05"             => 63us
+  "0.016666666666666666" => 16_667us
+  "0.0000014"            => 1us
+  "599.999999"           => 599_999_999us
+  ".5"                   => 500ms
+  "2."                   => 2s
+  "0.0000004"            => none
+  "600.000001"           => none
+  "1e300"                => none
+  "inf"                  => none
+  "nan"                  => none
+}

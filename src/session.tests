@@ -1,3 +1,5 @@
+import ./mount { Damping, Slack, Wobble }
+
 // Returns the events that the command leads to, and then its reply.
 fn Session.send(edit self, line: Str) -> Text {
   reply = @run(command.parse(line))
@@ -134,11 +136,20 @@ test "a seed repeats a panorama, however its time is cut up" {
 // Plays the app. It knows only the lines that it's sent, and checks the rules against each one.
 type Watcher {
   buffer_size: Int,
+  battery: Int,
+  damping: Int,
   planned: Map<Text, (F64, F64)> = Map(),   // the yaw and pitch for each direction and exposure
   frames: Map<Text, (Text, Text)> = Map(),  // each frame's direction and exposure, and its status
   state: Text = "ready",
   was_shaken: Bool = false,
+  aimed_at: Text = "",  // the direction of the last move
+  opened_at: F64 = 0.0,
+  unsettled_until: F64 = 0.0,
+  listing: Map<Text, Text> = Map(),  // what `frames` should say of each frame
 }
+
+// Half a microsecond, which allows for floats and not for a wrong time.
+const rounding = 0.5e-6
 
 fn field(line: Str, name: Str) -> Text {
   word = line.words().first_where(each_word => each_word.starts_with("{name}="))
@@ -155,6 +166,16 @@ fn Watcher.statuses(self, shot: Str) -> List<Text> {
 
 fn Watcher.count(self, status: Str) -> Int { @frames.count((_, frame) => frame.1 == status) }
 
+// Works out how soon a wobble could die down. A bump may come just as a swing ends.
+fn Watcher.see_wobble(edit self, line: Str) {
+  var wobble = (number(line, "wobble") * 1000.0).round()
+  @unsettled_until = number(line, "time") - if line.starts_with("event bumped") { 0.1 } else { 0.0 }
+  while wobble > 20.0 {
+    wobble = (wobble * F64(100 - @damping) / 100.0).floor()
+    @unsettled_until += 0.1
+  }
+}
+
 fn Watcher.see(edit self, line: Str) {
   match line.words().list() {
     ["planned", ..] => @planned[shot_in(line)] = (number(line, "yaw"), number(line, "pitch"))
@@ -166,11 +187,22 @@ fn Watcher.see(edit self, line: Str) {
         }
       }
     }
-    ["event", "moving", ..] => expect @state == "shooting" and @count("open") == 0
-    ["event", "bumped", ..] => @was_shaken = @was_shaken or number(line, "wobble") > 0.02
+    ["event", "moving", ..] => {
+      expect @state == "shooting" and @count("open") == 0
+      @aimed_at = field(line, "direction")
+      expect @planned.get("{@aimed_at} 1") == (number(line, "yaw"), number(line, "pitch"))
+    }
+    ["event", "settling", ..] => @see_wobble(line)
+    ["event", "buffer_full", ..] => expect @count("saving") == @buffer_size
+    ["event", "bumped", ..] => {
+      @was_shaken = @was_shaken or number(line, "wobble") > 0.02
+      @see_wobble(line)
+    }
     ["event", "shutter", ..] => {
       expect @state == "shooting" and @count("open") == 0
-      expect @count("saving") < @buffer_size
+      expect @count("saving") < @buffer_size and @frames.size < @battery
+      @opened_at = number(line, "time")
+      expect field(line, "direction") == @aimed_at and @opened_at > @unsettled_until - rounding
       expect @statuses(shot_in(line)).all(status => status is "blurred" | "lost" | "rejected")
       @frames[field(line, "frame")] = (shot_in(line), "open")
       @was_shaken = false
@@ -185,7 +217,11 @@ fn Watcher.see_frame(edit self, line: Str) {
   status = field(line, "status")
   expect shot == shot_in(line)
   match before {
-    "open" => expect status == if @was_shaken { "blurred" } else { "saving" }
+    "open" => {
+      expect status == if @was_shaken { "blurred" } else { "saving" }
+      expect number(line, "opened") == @opened_at
+      expect (number(line, "time") - @opened_at - number(line, "exposure")).abs() < rounding
+    }
     "saving" => expect status is "good" | "lost"
     else => expect before == "good" and status == "rejected"
   }
@@ -195,6 +231,39 @@ fn Watcher.see_frame(edit self, line: Str) {
     and (number(line, "pitch") - pitch).abs() < 0.0205
   if status != "blurred" { expect number(line, "wobble") <= 0.02 }
   @frames[field(line, "frame")] = (shot, status)
+  @listing[field(line, "frame")] = "taken {line.words().list()[3..].join(" ")}\n"
+}
+
+// What the app is told when it asks has to agree with the events that it was sent.
+fn Watcher.compare(self, status: Str, frames: Str) {
+  expect frames == @listing.values().join("") + "ok frames={@listing.size}\n"
+  expect field(status, "state") == @state
+  expect (field(status, "head") == "exposing") == (@count("open") == 1)
+  spoiled = @count("blurred") + @count("lost") + @count("rejected")
+  expect status.ends_with(
+    " buffered={@count("saving")} good={@count("good")} spoiled={spoiled} shots={@planned.size}\n"
+  )
+}
+
+// Shoots a panorama with those steps along the way, and then leaves it time to end.
+fn Watcher.play(edit self, settings: Str, steps: [Step]) {
+  var session = Session()
+  _ = session.send("rig buffer={@buffer_size} battery={@battery} damping={@damping} {settings}")
+  _ = session.send("plan fov=120x140 overlap=10 exposures=0.01,1,0.25")
+  var before = ""
+  script: List<Text> = ["shots", "start"]
+  for request in script + steps.map(step => step.line()) + ["resume", "advance 3600"] {
+    lines = session.send(request)
+    for line in lines.lines() { @see(line) }
+    for line in lines.lines().filter(each_line => each_line.contains("status=rejected")) {
+      expect request == "retake {field(line, "frame")}"
+    }
+
+    (status, frames) = (session.send("status"), session.send("frames"))
+    @compare(status, frames)
+    if lines.contains("error ") { expect lines.lines().size == 1 and status + frames == before }
+    before = status + frames
+  }
 }
 
 type Few = Int where 0 <= it <= 20
@@ -215,16 +284,24 @@ test "an app sees the rules hold, and the panorama finish" (
   trouble: Few,
   seed: Int,
 ) {
-  var session = Session(), watcher = Watcher { buffer_size: 1 + trouble % 3 }
-  setup = "rig buffer={watcher.buffer_size} bumps={trouble} card_errors={2 * trouble} seed={seed}"
-  script = [setup, small_plan, "shots", "start"]
-    + steps.map(step => step.line())
-    + ["resume", "advance 3600"]
-  for request in script {
-    lines = session.send(request)
-    for line in lines.lines() { watcher.see(line) }
-  }
-
+  var watcher = Watcher { buffer_size: 1 + trouble % 3, battery: 50_000, damping: 30 }
+  watcher.play("bumps={trouble} card_errors={2 * trouble} seed={seed}", steps)
   expect watcher.state == "finished"
-  expect watcher.planned.size == 12 and watcher.count("good") == 12
+  expect watcher.planned.size == 18 and watcher.count("good") == 18
+}
+
+test "on any mount, a panorama finishes or uses up its battery" (
+  steps: List<Step>,
+  slack: Slack,
+  wobble: Wobble,
+  damping: Damping,
+  spare: Few,
+) {
+  var watcher = Watcher { buffer_size: 2, battery: 17 + spare, damping }
+  watcher.play("slack={slack}e-3 wobble={wobble}e-3 card_errors=20", steps)
+  if watcher.count("good") == 18 {
+    expect watcher.state == "finished"
+  } else {
+    expect watcher.state == "battery_empty" and watcher.frames.size == watcher.battery
+  }
 }

@@ -99,6 +99,38 @@ test "a line that is too long closes the connection during a panorama too" with 
   })
 }
 
+test "a line may have 1,024 bytes and no more, however it ends and arrives" with scenarios {
+  with_server(() => {
+    _ = send("app", each("help\n", "plan fov=120x140 overlap=10 exposures=600\nstart\nadvance 9\n"))
+    ending = each("", "\r")
+    expect send("app", "speed 1".pad_end(1024) + ending) == ""
+    expect send("app", "\n") == "ok\n"
+    expect send("app", "speed 1".pad_end(1025) + "{ending}\n") == "bye line_too_long\n"
+  })
+}
+
+test "a client is dropped after a minute in the middle of a line" with scenarios {
+  with_server(() => {
+    _ = send("app", each("help\n", "plan fov=120x140 overlap=10 exposures=20\nstart\n"))
+    _ = send("app", "sta")
+    wait(55s)
+    expect not send("app", "").contains("bye")
+    wait(10s)
+    expect send("app", "") == "bye idle\n"
+  })
+}
+
+test "a command acts when it's read, and its events come before its reply" with scenarios {
+  with_server(() => {
+    // Nothing is due between 3 s and 600 s, so only the command can bring the clock up to date.
+    _ = send("app", "plan fov=120x140 overlap=10 exposures=600\nstart\n")
+    wait(100s)
+    _ = send("app", "")
+    reply = send("app", "pause\n")
+    expect reply.starts_with("event state time=100.") and reply.ends_with(" state=paused\nok\n")
+  })
+}
+
 test "a silent client is kept while its head works, and dropped once both are idle" with scenarios {
   with_server(() => {
     _ = send("app", "plan fov=120x140 overlap=10 exposures=600\nstart\n")

@@ -13,6 +13,13 @@ test "a plan's arguments come in any order" {
     ])
 }
 
+test "any lens and overlap are read as they were written" (framing: Framing) {
+  width = "{framing.width / 1000}.{(framing.width % 1000).zero_pad(3)}"
+  height = "{framing.height / 1000}.{(framing.height % 1000).zero_pad(3)}"
+  expect parse("plan fov={width}x{height} overlap={framing.overlap} exposures=1")
+    == :plan(framing, [Exposure { label: "1", time: 1s }])
+}
+
 test "a plan with a value out of range or malformed is refused" {
   argument = each(
     "fov=53",

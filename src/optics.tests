@@ -19,3 +19,9 @@ test "sagging corners shorten the reach of a tall band" {
 test "a band that is taller than the frame isn't reached at all" {
   expect square.yaw_reach(0, 46 * degree) == 0
 }
+
+test "the reach allows for a frame that is tilted either way by the tolerance" {
+  // At a tilt of 29.98°, the top edge is at tan(pitch) = tan(74.98°) cos(yaw), which is 74.9° at a
+  // yaw of 6.039°. A frame at exactly 30° would reach 6.752°.
+  expect (square.yaw_reach(each(-30, 30) * degree, 44_900) - 6039).abs() <= 1
+}

@@ -184,3 +184,31 @@ test "a retake is refused while the battery's last frame is still open" {
   expect head.good_shots() == [0, 1]
   expect head.retake(0) fails :battery_empty
 }
+
+test "a spoiled shot in the current direction is retaken before the head moves on" {
+  var head = started(Rig { electronics: Electronics { write_time: 100ms } })
+  _ = head.run_for(3s)
+  head.retake(0)
+  events = head.run_for(1m)
+  expect head.good_shots() == [1, 0] + every_shot[2..]
+  expect events.count(event => event.what is :moving(_)) == 5
+}
+
+test "a head that is knocked between frames aims again at once" {
+  var head = started(Rig {})
+  _ = head.run_for(2s)
+  head.bump(degree)
+  expect head.take_events().last() == Event { at: 2s, what: :moving(0) }
+}
+
+test "bumps and card errors come about as often as the rig says" {
+  exposures = List.filled(300, Exposure { label: "any", time: 1ms })
+  var head = Head(plan_with(exposures), Rig { bumps: 20, card_errors: 25 })
+  head.start()
+  events = head.run_for(30m)
+  expect head.state == :shooting
+  expect 540 <= events.count(event => event.what is :bumped(_)) <= 660
+
+  lost = head.album.frames.count(frame => frame.status is :lost)
+  expect 21 <= 100 * lost / (lost + head.good_shots().size) <= 28
+}

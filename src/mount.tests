@@ -48,6 +48,7 @@ test "a bump knocks both axes, as far as the slack lets it" {
   var mount = Mount(Mechanics { slack: 400 })
   mount.bump(size, 0s)
   expect mount.pan.camera == knock and mount.tilt.camera == knock
+  expect mount.is_settled() == (knock == 0)
 }
 
 test "a bump during a move adds to the wobble, but neither knocks the aim nor ends the move" {
@@ -56,4 +57,16 @@ test "a bump during a move adds to the wobble, but neither knocks the aim nor en
   mount.bump(degree, 200ms)
   expect mount.points_at(toward(60, 30))
   expect mount.wobble == 1800 and mount.due == 1s
+}
+
+test "an axis that is already on target doesn't take up its slack again" {
+  var mount = Mount(Mechanics { slack: 5 * degree, slew: degree })
+  expect mount.time_to_reach(1, 0) == 1s
+}
+
+test "a move adds to the wobble that's left" {
+  var mount = Mount(Mechanics {})
+  mount.bump(500, 0s)
+  mount.move_to(toward(60, 0), 0s)
+  expect mount.wobble == 1300
 }

@@ -122,6 +122,20 @@ test "a rig takes effect at the next plan" {
   expect session.send("advance 60").contains("state=battery_empty")
 }
 
+test "cancel keeps the rig" {
+  var session = Session()
+  settings = session.send("rig battery=3")
+  for line in [small_plan, "start", "cancel"] { _ = session.send(line) }
+  expect session.send("rig") == settings
+}
+
+test "status says what the head is doing" {
+  (time, activity) = each((1, "moving"), (2, "settling"), (3, "exposing"), (60, "still"))
+  var session = Session()
+  for line in [small_plan, "start", "advance {time}"] { _ = session.send(line) }
+  expect field(session.send("status"), "head") == activity
+}
+
 test "a seed repeats a panorama, however its time is cut up" {
   var whole = Session(), sliced = Session()
   for line in ["rig bumps=20 card_errors=20 seed=5", small_plan, "start"] {

@@ -41,27 +41,25 @@ pub fn Session.run(edit self, request: Command) -> Text {
     identical(self, old self) and result.starts_with("error ")
   }
 
-  @try_to_run(request) catch reason { "error {reason.name} {reason.advice}\n" }
-}
-
-fn Session.try_to_run(edit self, request: Command) -> Text fails Refusal {
-  claim if fails { identical(self, old self) }
-
   claim if request is not :plan(..) | :cancel { carries_on(old @head, @head, request) }
-  claim if succeeds and request is :retake(number) {
+  claim if request is :retake(number) and Session.try_to_run returned _ {
     old @head is some(was)
       and @head is some(now)
       and album.rejects_only(was.album, now.album, number)
   }
 
   // The head shoots with the lens, overlap, exposures and rig that the client asked for.
-  claim if succeeds and request is :plan(framing, exposures) {
+  claim if request is :plan(framing, exposures) and Session.try_to_run returned _ {
     @head is some(made)
       and made.plan.layout.framing == framing
       and made.plan.exposures == exposures
       and made.rig == old @rig
   }
 
+  @try_to_run(request) catch reason { "error {reason.name} {reason.advice}\n" }
+}
+
+fn Session.try_to_run(edit self, request: Command) -> Text fails Refusal {
   match request {
     :plan(framing, exposures) => {
       if @head?.state is some(:shooting | :paused) { fail Refusal.wrong_state }

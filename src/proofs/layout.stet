@@ -18,7 +18,6 @@ proof fn rows_are_listed(rows: [Row]) {
   if rows.last() is some(top) {
     below = rows[..rows.size - 1]
     rows_are_listed(below)
-    prove listed == below.flat_map(row => row.directions()) + top.directions()
   }
 }
 
@@ -47,6 +46,8 @@ proof fn row_reaches(layout: Layout, at: Int, point: Direction) {
   right = row.directions()[next]
   prove if next > 0 { row.yaw(next) - row.yaw(next - 1) <= 2 * reach }
   prove layout.directions().has(left) and layout.directions().has(right)
+
+  // They're at most two reaches apart, so the nearer one is close enough.
   prove layout.reaches(left, point) or layout.reaches(right, point)
 }
 

@@ -9,15 +9,22 @@ SPEC.md is a short brief. These are the readings that were chosen, and the owner
   out toward the floor too.
 - **Does a panorama outlive its connection?** No. Each connection has a head of its own, so that
   developers and their test runs can share a server. An app can't reconnect to a panorama.
+- **Should `retake` count the shots that are still to come?** It doesn't, and is only refused once
+  the battery is empty. With charge for one frame, two good frames can be rejected, and a panorama
+  that was finished then ends as `battery_empty`.
 
 ## Rules that must always hold
 1. Neighboring frames overlap by at least the amount I asked for, and leave no hole in the room.
 2. The shutter never fires before the head has settled on the planned direction.
 3. A finished panorama has exactly one good frame for each planned direction and exposure, even
    after pauses and retakes.
-4. Only spoiled frames are retaken, and a frame that was shaken is never called good.
+4. Only spoiled frames are retaken. A good frame stays good until I reject it, and a frame that was
+   shaken is never called good.
 5. While I have paused the head, it starts no move and no exposure.
-6. The camera is never fired with a full buffer.
+6. The camera is never fired with a full buffer or an empty battery.
+7. Each frame is exposed for as long as its label says.
+8. A shooting head never stalls: something is always due to happen.
+9. A command that's refused changes nothing.
 
 ## Other rules that a user would notice
 - A plan always has one frame straight down, one straight up and a row on the horizon. It's shot

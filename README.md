@@ -81,27 +81,50 @@ The events look like this. There are also `event buffer_full` and `event bumped`
 | `seed` | 1 | The same seed, with the same commands at the same simulated times, gives the same frames |
 
 ## What's proved, and what's tested
-Proved, for every plan, rig and order of commands:
+The proofs cover every plan, rig and order of commands. They begin once a line has been read as a
+command, and stop at the head's state, before it's written as replies and events.
+
+Proved of the plan:
+- The head shoots with the lens, overlap, exposures and rig that were asked for, and keeps them
+  until the next `plan` or `cancel`. Its directions are exactly those of its rows, with no repeats.
 - Neighboring rows overlap by at least the requested share of the frame's height, even if each is
-  0.02° off. Within a row, frames are spaced closely enough for how far each one reaches. Working
-  out that reach takes trigonometry, so the overlap within a row, and that no hole is left, are only
-  tested, against separate geometry. So is turning the rows into a list of directions.
+  0.02° off.
+- Within a row, frames are spaced closely enough for how far each one reaches, and every point of
+  the room is within some frame's reach. Working out that reach takes trigonometry, which is only
+  tested, against separate geometry. The overlap within a row, and that no hole is left, rest on it.
 - The rows run from straight down to straight up, and none has more directions than its neighbor
   nearer the horizon.
-- The shutter only opens once the head has settled, within 0.02° of the planned yaw and pitch, and
-  with room in the buffer. The motors are still while it's open.
-- A finished panorama has exactly one good frame for each planned direction and exposure.
-- The shutter only opens for a shot whose earlier frames were all spoiled. A frame that shook by
-  more than 0.02° is always marked blurred.
-- A paused head starts no move and no exposure.
 
-Only tested: that a panorama does finish, that a plan which fits isn't refused, the timing of moves
-and writes, reading commands, writing replies and events, and the connections. One test plays the
-app, and checks the rules from the lines alone under random pauses, bumps and retakes. test/run.stet
-runs the largest panorama through the built server. Arithmetic, indexes, and that only a buffered
-frame gets written are checked at run time, where a failure would end just that connection.
+Proved of the frames:
+- The shutter only opens once the head has settled, within 0.02° of the planned yaw and pitch, and
+  with room in the buffer. It stays open for exactly its own shot's exposure, with the motors still.
+- A finished panorama has exactly one good frame for each planned direction and exposure.
+- The shutter only opens for a shot whose earlier frames were all spoiled. A frame is blurred if,
+  and only if, it shook by more than 0.02°, and none is lost while `card_errors` is 0.
+- While a panorama lasts, a good frame stays good until `retake` names it, and a spoiled one stays
+  spoiled. The buffer holds exactly the frames that are being saved.
+- The frames, with the open one, stay within the battery, and the head only gives up when that's
+  used up.
+
+Proved of the head:
+- A paused head starts no move and no exposure until it's resumed.
+- A shooting head always has a move, a swing of its wobble, an exposure or a write due, and its
+  clock never passes one. That doesn't prove that it finishes.
+- A bump that unsettles a stopped head knocks both axes, by its size or to the end of the slack.
+- A refused command changes nothing. The head accepts `start`, `pause` and `resume` exactly when
+  it's ready, shooting and paused, and `retake` for any good frame while the battery has charge.
+
+Only tested: that a panorama does finish, that a plan is accepted if it fits in 20,000 shots and
+refused if not, the order of retakes, how long moves, settling and writes take, how often bumps and
+card errors come, reading commands, writing replies and events, and the connections. Two tests play
+the app, and check the rules from the lines alone under random rigs, pauses, bumps and retakes.
+test/run.stet runs the largest panorama through the built server.
+
+Checked at run time: arithmetic, indexes, and that real time doesn't go back. A failure there would
+end just that connection.
 
 ## The code
 - **Planning:** optics (what a lens sees), layout (rows and directions) and plan (shots).
+  src/proofs/ has the layout's lemmas.
 - **Simulation:** mount, camera, album (frames and their status), rig, and head, which runs them.
 - **Protocol:** command (reading), report (writing), session (one client) and talk (its socket).

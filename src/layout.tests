@@ -70,6 +70,29 @@ fn expect_neighbors_overlap(framing: Framing, layout: Layout) {
   }
 }
 
+fn Picture.shows(self, point: Vector, framing: Framing) -> Bool {
+  depth = point.dot(@ahead)
+  point.dot(@right).abs() <= depth * (spacing(framing.width, 0) / 2.0).tan()
+    and point.dot(@up).abs() <= depth * (spacing(framing.height, 0) / 2.0).tan()
+}
+
+// Walks up the middle of a frame, and returns the percentage of its height that a pole's frame
+// shows too. That's rounded up by one step, as an edge can fall between two.
+fn share_with_pole(framing: Framing, aim: Direction, edit rng: random.Rng) -> F64 {
+  pole = picture(
+    Direction { yaw: 0, pitch: if aim.pitch < 0 { -quarter_turn } else { quarter_turn } },
+    edit rng,
+  )
+  bottom = F64(aim.pitch - tolerance * aim.pitch.sign()) - F64(framing.height) / 2.0
+  var shared = 1
+  for step in 0..=1000 {
+    pitch = bottom + F64(framing.height * step) / 1000.0
+    if pole.shows(toward(F64(aim.yaw) / 1000.0, pitch / 1000.0), framing) { shared += 1 }
+  }
+
+  F64(shared) / 10.0
+}
+
 fn framing_of(width: Int, height: Int, overlap: Int) -> Framing {
   Framing { width: width * degree, height: height * degree, overlap }
 }
@@ -100,6 +123,15 @@ test "any lens covers the room with the requested overlap" (framing: Framing) {
     // The sphere is only 1,650 squares of 5 degrees. A core's area says less than its shorter side,
     // since a long, thin frame soon leaves its band.
     expect min(framing.width, framing.height) * (100 - framing.overlap) / 100 < 5 * degree
+  }
+}
+
+test "an upright 50 mm lens's top row overlaps the ceiling's frame on its narrow sides too" {
+  framing = framing_of(27, 40, 40)
+  layout = lay_out(framing, 20_000) else panic("that isn't too many")
+  var rng = random.new(7)
+  for aim in layout.rows[layout.rows.size - 2].directions() {
+    expect share_with_pole(framing, aim, edit rng) >= 40.0
   }
 }
 

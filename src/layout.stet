@@ -43,6 +43,15 @@ spec fn steps_at_most(row: Row, step: Int) -> Bool {
     and every column in 1..row.columns { row.yaw(column) - row.yaw(column - 1) <= step }
 }
 
+// Whether a frame that's `distance` from a pole overlaps the pole's frame by the requested share of
+// its height, or spans all of it, even if each is off by the tolerance.
+spec fn overlaps_pole(framing: Framing, distance: Int) -> Bool {
+  every side in [framing.width, framing.height] {
+    50 * (framing.height + side) - 100 * (distance + 2 * tolerance)
+      >= min(framing.overlap * framing.height, 100 * side)
+  }
+}
+
 pub type Layout { pub readonly framing: Framing, half_band: Int, pub readonly rows: List<Row> }
   // The rows run from straight down to straight up.
   claim @rows.size >= 3
@@ -54,6 +63,10 @@ pub type Layout { pub readonly framing: Framing, half_band: Int, pub readonly ro
     100 * (@rows[i].pitch - @rows[i - 1].pitch + 2 * tolerance)
       <= (100 - @framing.overlap) * @framing.height
   }
+
+  // That goes for a pole's frame too, from whichever side the next row meets it.
+  claim overlaps_pole(@framing, @rows[1].pitch - @rows[0].pitch)
+  claim overlaps_pole(@framing, @rows[@rows.size - 1].pitch - @rows[@rows.size - 2].pitch)
 
   // The bands meet each other and the caps.
   claim every i in 2..@rows.size - 1 { @rows[i].pitch - @rows[i - 1].pitch <= 2 * @half_band }

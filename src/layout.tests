@@ -78,19 +78,26 @@ fn Picture.shows(self, point: Vector, framing: Framing) -> Bool {
 
 // Walks up the middle of a frame, and returns the percentage of its height that a pole's frame
 // shows too. That's rounded up by one step, as an edge can fall between two.
-fn share_with_pole(framing: Framing, aim: Direction, edit rng: random.Rng) -> F64 {
-  pole = picture(
-    Direction { yaw: 0, pitch: if aim.pitch < 0 { -quarter_turn } else { quarter_turn } },
-    edit rng,
-  )
-  bottom = F64(aim.pitch - tolerance * aim.pitch.sign()) - F64(framing.height) / 2.0
+fn share_with_pole(framing: Framing, aim: Direction, pole: Pitch, edit rng: random.Rng) -> F64 {
+  at_pole = picture(Direction { yaw: 0, pitch: pole }, edit rng)
+  bottom = F64(aim.pitch - tolerance * pole.sign()) - F64(framing.height) / 2.0
   var shared = 1
   for step in 0..=1000 {
     pitch = bottom + F64(framing.height * step) / 1000.0
-    if pole.shows(toward(F64(aim.yaw) / 1000.0, pitch / 1000.0), framing) { shared += 1 }
+    if at_pole.shows(toward(F64(aim.yaw) / 1000.0, pitch / 1000.0), framing) { shared += 1 }
   }
 
   F64(shared) / 10.0
+}
+
+fn expect_poles_overlap(framing: Framing, layout: Layout) {
+  var rng = random.new(7)
+  whole_width = 100.0 * F64(framing.width) / F64(framing.height)
+  for (row, pole) in [(1, -quarter_turn), (layout.rows.size - 2, quarter_turn)] {
+    for aim in layout.rows[row].directions() {
+      expect share_with_pole(framing, aim, pole, edit rng) >= min(F64(framing.overlap), whole_width)
+    }
+  }
 }
 
 fn framing_of(width: Int, height: Int, overlap: Int) -> Framing {
@@ -112,6 +119,7 @@ test "real and extreme lenses cover the room with the requested overlap" {
   layout = lay_out(framing, 20_000) else panic("that isn't too many")
   expect_covered(framing, layout)
   expect_neighbors_overlap(framing, layout)
+  expect_poles_overlap(framing, layout)
 }
 
 test "any lens covers the room with the requested overlap" (framing: Framing) {
@@ -119,6 +127,7 @@ test "any lens covers the room with the requested overlap" (framing: Framing) {
     expect layout.directions().size <= 2000
     expect_covered(framing, layout)
     expect_neighbors_overlap(framing, layout)
+    expect_poles_overlap(framing, layout)
   } else {
     // The sphere is only 1,650 squares of 5 degrees. A core's area says less than its shorter side,
     // since a long, thin frame soon leaves its band.
@@ -131,7 +140,7 @@ test "an upright 50 mm lens's top row overlaps the ceiling's frame on its narrow
   layout = lay_out(framing, 20_000) else panic("that isn't too many")
   var rng = random.new(7)
   for aim in layout.rows[layout.rows.size - 2].directions() {
-    expect share_with_pole(framing, aim, edit rng) >= 40.0
+    expect share_with_pole(framing, aim, quarter_turn, edit rng) >= 40.0
   }
 }
 

@@ -88,7 +88,8 @@ Proved of the plan:
 - The head shoots with the lens, overlap, exposures and rig that were asked for, and keeps them
   until the next `plan` or `cancel`. Its directions are exactly those of its rows, with no repeats.
 - Neighboring rows overlap by at least the requested share of the frame's height, even if each is
-  0.02° off.
+  0.02° off. That goes for the floor's and the ceiling's frames from every side. Where one of those
+  is narrower than that share, the next row spans all of it.
 - Within a row, frames are spaced closely enough for how far each one reaches, and every point of
   the room is within some frame's reach. Working out that reach takes trigonometry, which is only
   tested, against separate geometry. The overlap within a row, and that no hole is left, rest on it.

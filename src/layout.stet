@@ -27,6 +27,14 @@ fn Framing.core(self) -> View {
 // The radius of the cap that a frame covers when it points at a pole.
 fn cap_radius(core: View) -> Int { min(core.half_width, core.half_height) - tolerance }
 
+// The lowest pitch at which the top row overlaps the ceiling's frame as requested. The row meets
+// that frame from all around, so its narrower side is the one that counts.
+fn Framing.lowest_top_pitch(self) -> Int {
+  side = min(@width, @height)
+  shared = min(@overlap * @height, 100 * side)
+  quarter_turn - (50 * (@height + side) - shared) / 100 + 2 * tolerance
+}
+
 type Columns = Int where 1 <= it <= full_turn
 
 pub data Row { pitch: Pitch, columns: Columns }
@@ -104,7 +112,8 @@ pub fn lay_out(framing: Framing, max_directions: Size) -> Layout? {
   var best: Layout? = none, limit: Int = max_directions
   for share in band_shares {
     half_band = ((core.half_height - tolerance) * share).ceil_div(100)
-    levels = ((quarter_turn - cap_radius(core)) / half_band + 1) / 2
+    levels_to_cap = ((quarter_turn - cap_radius(core)) / half_band + 1) / 2
+    levels = max(levels_to_cap, framing.lowest_top_pitch().ceil_div(2 * half_band))
     layout = with_levels(framing, levels, limit) else continue
     limit = layout.direction_count() - 1
     best = layout
@@ -117,10 +126,11 @@ pub fn lay_out(framing: Framing, max_directions: Size) -> Layout? {
 // sphere with `max_directions` frames.
 fn with_levels(framing: Framing, levels: Int, max_directions: Int) -> Layout? {
   require 0 <= levels <= quarter_turn
+  require levels > 0 or framing.lowest_top_pitch() <= 0
   claim if result is some(layout) { layout.framing == framing }
 
   core = framing.core()
-  cap_edge = quarter_turn - cap_radius(core)
+  cap_edge = max(quarter_turn - cap_radius(core), edge_for_top(levels, framing.lowest_top_pitch()))
   half_band = cap_edge / (2 * levels + 1) + 1
   if cap_edge >= quarter_turn or half_band < 2 or half_band + tolerance > core.half_height {
     return none
@@ -129,7 +139,21 @@ fn with_levels(framing: Framing, levels: Int, max_directions: Int) -> Layout? {
   upper =
     try upper_rows(core, level_pitches(levels, cap_edge, half_band), half_band, max_directions)
   rows = List.filled_by(2 * levels + 3, i => mirrored_row(upper, i - levels - 1))
+  prove every i in 1..rows.size - 1 {
+    steps_at_most(rows[i], 2 * (core.yaw_reach(rows[i].pitch.abs(), half_band) - tolerance))
+  } by {
+    spreads_evenly(rows[i], core.yaw_reach(rows[i].pitch.abs(), half_band) - tolerance)
+  }
+
   Layout { framing, half_band, rows }
+}
+
+// Returns the lowest `cap_edge` that puts the middle of the top band at `pitch` or above.
+fn edge_for_top(levels: Int, pitch: Int) -> Int {
+  require levels > 0 or (levels == 0 and pitch <= 0)
+  claim 2 * levels * result >= (2 * levels + 1) * pitch
+
+  if pitch <= 0 { 0 } else { pitch + pitch.ceil_div(2 * levels) }
 }
 
 // Splits the pitches within `cap_edge` of the horizon into equal bands, and returns the middles of
@@ -141,6 +165,7 @@ fn level_pitches(levels: Int, cap_edge: Int, half_band: Int) -> List<Pitch> {
   claim every i in 1..result.size { 0 < result[i] - result[i - 1] <= 2 * half_band }
   claim every pitch in result { 0 <= pitch < quarter_turn }
   claim result[levels] + half_band >= cap_edge
+  claim (2 * levels + 1) * (result[levels] + 1) > 2 * levels * cap_edge
 
   List.filled_by(levels + 1, level => 2 * level * cap_edge / (2 * levels + 1))
 }

@@ -1,5 +1,10 @@
-// The lemmas behind layout.stet's claims about its list of directions.
+// The lemmas behind layout.stet's claims about its rows and its list of directions.
 part of layout
+
+proof fn spreads_evenly(row: Row, reach: Int) {
+  require closes(row.columns, reach)
+  claim steps_at_most(row, 2 * reach)
+}
 
 proof fn rows_are_listed(rows: [Row]) {
   require every i in 1..rows.size { rows[i - 1].pitch < rows[i].pitch }

@@ -166,6 +166,15 @@ test "a good frame isn't given up when the battery has no charge to replace it" 
   expect head.state == :finished
 }
 
+test "charge for one frame pays for only one retake" {
+  var head = started(Rig { battery: 13 })
+  _ = head.run_for(1m)
+  head.retake(0)
+  expect head.retake(1) fails :battery_empty
+  _ = head.run_for(1m)
+  expect head.state == :finished
+}
+
 test "each frame of a bracket is open for its own exposure" {
   times = [4s, 10ms, 10m, 1us]
   var head = Head(plan_with(times.map(time => Exposure { label: "any", time })), Rig {})

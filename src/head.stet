@@ -198,6 +198,9 @@ pub fn Head.resume(edit self) fails Refusal {
 pub fn Head.retake(edit self, number: Size) fails Refusal {
   claim if succeeds { album.rejects_only(old @album, @album, number) }
 
+  // A good frame is never given up if the battery then couldn't finish the panorama.
+  claim if succeeds { @has_charge_to_finish() }
+
   // Any good frame can be retaken, if there's charge left once the open frame has used its share.
   claim succeeds
     == old (number < @album.frames.size
@@ -214,6 +217,14 @@ pub fn Head.retake(edit self, number: Size) fails Refusal {
   @note_frame(number)
   if was_finished { @announce_state() }
   @act()
+}
+
+// Whether the battery covers every shot that's still to come, if nothing more is spoiled.
+spec fn Head.has_charge_to_finish(self) -> Bool {
+  charge = @rig.battery - @album.frames.size
+  missing = @album.is_taken.count(is_taken => not is_taken)
+  is_blurring = @camera.shutter is some(open) and open.capture.wobble > tolerance
+  if is_blurring { missing < charge } else { missing <= charge }
 }
 
 // Jolts the tripod, as a footstep or a slammed door does.

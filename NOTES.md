@@ -9,9 +9,6 @@ SPEC.md is a short brief. These are the readings that were chosen, and the owner
   out toward the floor too.
 - **Does a panorama outlive its connection?** No. Each connection has a head of its own, so that
   developers and their test runs can share a server. An app can't reconnect to a panorama.
-- **Should `retake` count the shots that are still to come?** It doesn't, and is only refused once
-  the battery is empty. With charge for one frame, two good frames can be rejected, and a panorama
-  that was finished then ends as `battery_empty`.
 
 ## Rules that must always hold
 1. Neighboring frames overlap by at least the amount I asked for, and leave no hole in the room.
@@ -25,6 +22,7 @@ SPEC.md is a short brief. These are the readings that were chosen, and the owner
 7. Each frame is exposed for as long as its label says.
 8. A shooting head never stalls: something is always due to happen.
 9. A command that's refused changes nothing.
+10. `retake` never gives up a good frame if the battery then couldn't finish the panorama.
 
 ## Other rules that a user would notice
 - A plan always has one frame straight down, one straight up and a row on the horizon. It's shot
@@ -35,7 +33,9 @@ SPEC.md is a short brief. These are the readings that were chosen, and the owner
 - A panorama is `finished` only once the buffer is empty, and never while it's paused.
 - `plan` is refused while a panorama is shooting or paused. Otherwise it replaces the last one.
 - The head doesn't give up on a shot. It waits as long as it takes to settle, and retakes until the
-  battery is empty. After that, nothing more can be shot, and `retake` is refused.
+  battery is empty. After that, nothing more can be shot.
+- `retake` is refused with `battery_empty` unless there's charge for it and for every shot that's
+  still to come. Frames that are spoiled later can still use that charge up.
 - The clock stands still until `start`, so `advance` is refused before then. Random bumps come only
   while the head is shooting.
 - A frame's yaw isn't wrapped, so one planned at 0 may be reported as -0.012.

@@ -113,7 +113,8 @@ Proved of the head:
   clock never passes one. That doesn't prove that it finishes.
 - A bump that unsettles a stopped head knocks both axes, by its size or to the end of the slack.
 - A refused command changes nothing. The head accepts `start`, `pause` and `resume` exactly when
-  it's ready, shooting and paused, and `retake` for any good frame while the battery has charge.
+  it's ready, shooting and paused, and `retake` for a good frame exactly when the battery covers
+  that and every shot that's still to come.
 
 Only tested: that a panorama does finish, that a plan is accepted if it fits in 20,000 shots and
 refused if not, the order of retakes, how long moves, settling and writes take, how often bumps and

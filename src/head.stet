@@ -199,17 +199,17 @@ pub fn Head.retake(edit self, number: Size) fails Refusal {
   claim if succeeds { album.rejects_only(old @album, @album, number) }
 
   // A good frame is never given up if the battery then couldn't finish the panorama.
-  claim if succeeds { @has_charge_to_finish() }
+  claim if succeeds { @has_charge_to_finish(0) }
 
-  // Any good frame can be retaken, if there's charge left once the open frame has used its share.
+  // Any good frame can be retaken, if there's charge to spare for it.
   claim succeeds
     == old (number < @album.frames.size
       and @album.frames[number].status is :good
-      and @album.frames.size + (if @camera.shutter is none { 0 } else { 1 }) < @rig.battery)
+      and @has_charge_to_finish(1))
 
   if number >= @album.frames.size { fail Refusal.no_such_frame }
   if @album.frames[number].status is not :good { fail Refusal.frame_not_good }
-  if @is_battery_empty() { fail Refusal.battery_empty }
+  if @album.frames.size + @frames_to_come() >= @rig.battery { fail Refusal.battery_empty }
 
   was_finished = @state is :finished
   if was_finished { @state = :shooting }
@@ -219,9 +219,9 @@ pub fn Head.retake(edit self, number: Size) fails Refusal {
   @act()
 }
 
-// Whether the battery covers every shot that's still to come, if nothing more is spoiled.
-spec fn Head.has_charge_to_finish(self) -> Bool {
-  charge = @rig.battery - @album.frames.size
+// Whether the battery covers every shot that's still to come, with `spare` frames left over.
+spec fn Head.has_charge_to_finish(self, spare: Int) -> Bool {
+  charge = @rig.battery - @album.frames.size - spare
   missing = @album.is_taken.count(is_taken => not is_taken)
   is_blurring = @camera.shutter is some(open) and open.capture.wobble > tolerance
   if is_blurring { missing < charge } else { missing <= charge }
@@ -361,7 +361,7 @@ fn Head.act(edit self) {
 
   // The current direction is finished first, and any that were passed wait for another lap.
   shot = @album.next_needed(@shot - @plan.exposure_number(@shot)) else return @finish_if_complete()
-  if @is_battery_empty() { return @give_up_once_saved() }
+  if @album.frames.size >= @rig.battery { return @give_up_once_saved() }
 
   @shot = shot
   if not @mount.points_at(@plan.direction(shot)) {
@@ -379,8 +379,10 @@ fn Head.act(edit self) {
   }
 }
 
-fn Head.is_battery_empty(self) -> Bool {
-  @album.frames.size + (if @camera.shutter is none { 0 } else { 1 }) >= @rig.battery
+// One for each shot that isn't taken, and another if the open frame has already been shaken.
+fn Head.frames_to_come(self) -> Int {
+  is_shaken = @camera.shutter is some(open) and open.capture.wobble > tolerance
+  @album.is_taken.count(is_taken => not is_taken) + if is_shaken { 1 } else { 0 }
 }
 
 fn Head.give_up_once_saved(edit self) {

@@ -175,6 +175,17 @@ test "charge for one frame pays for only one retake" {
   expect head.state == :finished
 }
 
+test "a retake leaves charge for the shots to come, and to replace a shaken open frame" {
+  (battery, bump, is_accepted) =
+    each((12, 0, false), (13, 0, true), (13, 300, false), (14, 300, true))
+  var head = started(Rig { battery })
+  while head.camera.shutter?.capture.shot != 2 { expect head.step(1m) }
+  head.bump(bump)
+  if is_accepted { head.retake(0) } else { expect head.retake(0) fails :battery_empty }
+  _ = head.run_for(1m)
+  expect head.state == :finished
+}
+
 test "each frame of a bracket is open for its own exposure" {
   times = [4s, 10ms, 10m, 1us]
   var head = Head(plan_with(times.map(time => Exposure { label: "any", time })), Rig {})

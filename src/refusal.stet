@@ -5,5 +5,5 @@ pub table Refusal | advice: Str {
   wrong_state     | "the panorama's state doesn't allow that"
   no_such_frame   | "no frame has that number"
   frame_not_good  | "only a good frame can be rejected"
-  battery_empty   | "the camera can't take another frame"
+  battery_empty   | "the camera has no charge to spare for a retake"
 }

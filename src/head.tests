@@ -232,3 +232,22 @@ test "bumps and card errors come about as often as the rig says" {
   lost = head.album.frames.count(frame => frame.status is :lost)
   expect 21 <= 100 * lost / (lost + head.good_shots().size) <= 28
 }
+
+fn Head.bumps_in(edit self, time: Duration) -> Int {
+  @run_for(time).count(event => event.what is :bumped(_))
+}
+
+// Random bumps blur every frame of this plan, so the head keeps shooting.
+fn slow_plan() -> Plan { plan_with([Exposure { label: "600", time: 10m }]) }
+
+test "pausing every few seconds doesn't make bumps rarer" {
+  var head = Head(slow_plan(), Rig { bumps: 10 }), bumps = 0
+  head.start()
+  while head.now < 1h {
+    bumps += head.bumps_in(3s)
+    head.pause()
+    head.resume()
+  }
+
+  expect 540 <= bumps <= 660
+}

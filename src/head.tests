@@ -251,3 +251,23 @@ test "pausing every few seconds doesn't make bumps rarer" {
 
   expect 540 <= bumps <= 660
 }
+
+test "bumps come at the rig's rate, however the shooting is cut into pauses or panoramas" {
+  (rate, stretch, is_new_panorama) = (each(1, 6, 60), each(1s, 20s, 3m), each(false, true))
+  planned = slow_plan()
+  var head = Head(planned, Rig { bumps: rate }), bumps = 0
+  head.start()
+  for seed in 0..(1800m / rate).ms() / stretch.ms() {
+    if is_new_panorama {
+      head = Head(planned, Rig { bumps: rate, seed })
+      head.start()
+    } else {
+      head.pause()
+      head.resume()
+    }
+
+    bumps += head.bumps_in(stretch)
+  }
+
+  expect 1650 <= bumps <= 1950
+}

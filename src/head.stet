@@ -287,7 +287,7 @@ pub fn Head.step(edit self, until: Duration) -> Bool {
     @tick_mount()
   } else if @next_bump_at is some(due) and due <= @now {
     @jolt(@rng.between(degree / 20, degree))
-    @schedule_bump()
+    @next_bump_at = @now + @gap_between_bumps()
   } else {
     return false
   }
@@ -309,16 +309,21 @@ fn Head.shoot(edit self) {
 // Call this after each change of state.
 fn Head.announce_state(edit self) {
   @note(:entered(@state))
-  @schedule_bump()
-}
 
-// Random bumps only come while the head is shooting, so that an idle session has nothing due.
-fn Head.schedule_bump(edit self) {
+  // Random bumps only come while the head is shooting, so that an idle session has nothing due.
   @next_bump_at = if @state is :shooting and @rig.bumps > 0 {
-    @now + @rng.between(1, (2m / @rig.bumps).ms()) * 1ms
+    // Shooting begins partway through a gap. What's left of it is spread like the shorter of two.
+    @now + min(@gap_between_bumps(), @gap_between_bumps())
   } else {
     none
   }
+}
+
+// Any length up to twice the average is as likely as any other.
+fn Head.gap_between_bumps(edit self) -> Duration {
+  require @rig.bumps > 0
+
+  @rng.between(1, (2m / @rig.bumps).ms()) * 1ms
 }
 
 fn Head.jolt(edit self, size: Wobble) {

@@ -114,8 +114,13 @@ pub fn Session.time_to_next_step(self) -> Duration? {
 // which may be empty. Returns none once the head has caught up and everything has been reported.
 pub fn Session.next_events(edit self) -> Text? {
   edit running = @head else return none
+  spec before = running
   var steps = 0
-  while steps < batch_size and running.step(@clock) { steps += 1 }
+  while steps < batch_size and running.step(@clock) {
+    invariant carries_on(before, running, none)
+
+    steps += 1
+  }
 
   events = running.take_events()
   if steps == 0 and events.is_empty() { return none }

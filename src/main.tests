@@ -131,6 +131,20 @@ test "a command acts when it's read, and its events come before its reply" with 
   })
 }
 
+// Nothing is due between 3 s and the end of the first exposure, at 52.613 s.
+const long_plan = "plan fov=3x3 overlap=0 exposures=50\n"
+
+test "an event isn't late because the list of shots was slow to be read" with scenarios {
+  with_server(() => {
+    _ = send("app", "{long_plan}start\nadvance 5\n")
+    _ = write_bytes("app", "shots\n", 0s)
+    wait(40s)
+    expect send("app", "").contains("ok shots=")
+    wait(10s)
+    expect send("app", "").starts_with("event frame time=52.613333 ")
+  })
+}
+
 test "a silent client is kept while its head works, and dropped once both are idle" with scenarios {
   with_server(() => {
     _ = send("app", "plan fov=120x140 overlap=10 exposures=600\nstart\n")

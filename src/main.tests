@@ -145,6 +145,24 @@ test "an event isn't late because the list of shots was slow to be read" with sc
   })
 }
 
+test "an event comes when it's due, or as soon as a slow client has caught up" with scenarios {
+  with_server(() => {
+    (request, stall) = (each("shots\n", "help\n".repeat(600)), each(0s, 10s, 40s, 55s))
+    since = checkpoint()
+    _ = send("app", "{long_plan}start\n")
+    wait(5s)
+    _ = send("app", "")
+    _ = write_bytes("app", request + each("", "sta"), 0s)
+    wait(stall)
+    reply = write_bytes_until("app", "", 2m, so_far => so_far.bytes().contains("status=saving"))
+    expect reply.bytes().contains("event frame time=52.613333 ")
+
+    // The scene takes time of its own, in listening for the end of each reply.
+    late_ms = checkpoint().at - since.at - max(52_613, (5s + stall).ms())
+    expect 0 <= late_ms <= 1000
+  })
+}
+
 test "a silent client is kept while its head works, and dropped once both are idle" with scenarios {
   with_server(() => {
     _ = send("app", "plan fov=120x140 overlap=10 exposures=600\nstart\n")

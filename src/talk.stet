@@ -25,7 +25,8 @@ pub const options: listener.Options = listener.Options {
 pub fn handle_connection(edit connection: listener.Connection) {
   var simulator = Session(), synced_at = Clock.monotonic()
   loop {
-    line = wait_for_line(edit connection, simulator.time_to_next_step())
+    next_step_at = simulator.time_to_next_step().map(wait => synced_at + wait)
+    line = wait_for_line(edit connection, next_step_at)
 
     // A command acts at the moment it's read, so whatever was due by then happens first.
     now = Clock.monotonic()
@@ -40,10 +41,11 @@ pub fn handle_connection(edit connection: listener.Connection) {
 }
 
 // Returns none if the head's next step comes before a whole line does.
-fn wait_for_line(edit connection: listener.Connection, next_step: Duration?) -> Text? {
+fn wait_for_line(edit connection: listener.Connection, next_step_at: MonotonicTime?) -> Text? {
   connection.mark_idle()  // A shutdown doesn't wait for a connection that is between requests.
-  if next_step is some(wait) and not has_line(connection) {
+  if next_step_at is some(due) and not has_line(connection) {
     connection.flush()
+    wait = due - Clock.monotonic()  // Sending to a slow client may have taken a while.
     _ = connection.wait_for_more_input_or(never_woken, max(wait, shortest_wait), () => false)
     if not has_line(connection) { return none }
   }

@@ -120,6 +120,14 @@ test "a client is dropped after a minute in the middle of a line" with scenarios
   })
 }
 
+test "the end of a panorama doesn't give half a line another minute" with scenarios {
+  with_server(() => {
+    _ = send("app", "{small_plan}start\nsta")
+    wait(65s)
+    expect send("app", "").ends_with("state=finished\nbye idle\n")
+  })
+}
+
 test "a command acts when it's read, and its events come before its reply" with scenarios {
   with_server(() => {
     // Nothing is due between 3 s and 600 s, so only the command can bring the clock up to date.

@@ -111,7 +111,9 @@ test "a line may have 1,024 bytes and no more, however it ends and arrives" with
 
 test "a client is dropped after a minute in the middle of a line" with scenarios {
   with_server(() => {
-    _ = send("app", each("help\n", "plan fov=120x140 overlap=10 exposures=20\nstart\n"))
+    // The head is idle, comes to rest early or late in that minute, or works all through it.
+    shoot = "plan fov=120x140 overlap=10 exposures={each(1, 5, 20)}\nstart\n"
+    _ = send("app", each("help\n", shoot, "{shoot}pause\n"))
     _ = send("app", "sta")
     wait(55s)
     expect not send("app", "").contains("bye")

@@ -40,12 +40,14 @@ pub fn handle_connection(edit connection: listener.Connection) {
   }
 }
 
-// Returns none if the head's next step comes before a whole line does.
+// Returns none if the head's next step, or more of a line, comes before a whole line does.
 fn wait_for_line(edit connection: listener.Connection, next_step_at: MonotonicTime?) -> Text? {
   connection.mark_idle()  // A shutdown doesn't wait for a connection that is between requests.
-  if next_step_at is some(due) and not has_line(connection) {
-    connection.flush()
-    wait = due - Clock.monotonic()  // Sending to a slow client may have taken a while.
+
+  // Half a line waits here even if the head is at rest, as `read_line` would time it anew.
+  if not has_line(connection) and (next_step_at is not none or connection.buffered_size() > 0) {
+    connection.flush()  // A slow client makes this take a while, so the clock is read after it.
+    wait = if next_step_at is some(due) { due - Clock.monotonic() } else { forever }
     _ = connection.wait_for_more_input_or(never_woken, max(wait, shortest_wait), () => false)
     if not has_line(connection) { return none }
   }

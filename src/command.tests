@@ -80,6 +80,12 @@ test "a number out of range is refused" {
   expect parse(line) fails :bad_argument(_)
 }
 
+test "a time with too many decimals isn't just told to be in range" {
+  expect parse("advance 0.30000000000000004") fails :bad_argument(
+    "advance takes 0 to 3600 seconds, with up to 6 decimals"
+  )
+}
+
 test "an exposure padded with zeros can't swell every frame's line" {
   padded = "0".repeat(900) + "1"
   expect parse(plan_with("exposures={padded}")) fails :bad_argument(

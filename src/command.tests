@@ -86,6 +86,24 @@ test "a time with too many decimals isn't just told to be in range" {
   )
 }
 
+test "a number in range is accepted, or the advice says how many decimals it may have" {
+  commands = ["advance", "bump", "speed"].map(verb => "{verb} 2#")
+  plans = ["fov=2#x2", "overlap=2#", "exposures=2#"].map(argument => plan_with(argument))
+  rigs = SettingName.all.map(setting => "rig {setting.name}=2#")
+  line = each(commands + plans + rigs)
+  for places in 1..10 {
+    _ = parse(line.replace("#", "." + "1".repeat(places))) catch :bad_argument(advice) {
+      if places == 1 {
+        expect advice.contains("whole") or advice.contains("integer")
+      } else {
+        expect advice.ends_with("up to {places - 1} decimals")
+      }
+
+      return
+    }
+  }
+}
+
 test "an exposure padded with zeros can't swell every frame's line" {
   padded = "0".repeat(900) + "1"
   expect parse(plan_with("exposures={padded}")) fails :bad_argument(

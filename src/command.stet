@@ -65,10 +65,14 @@ pub fn parse(line: Str) -> Command fails ParseError {
     "status" => without_arguments(:status, arguments)
     "frames" => without_arguments(:frames, arguments)
     "rig" => :rig(parse_settings(arguments))
-    "bump" => :bump(parse_bump(arguments) else fail bad("bump takes 0 to 10 degrees"))
+    "bump" => :bump(
+      parse_bump(arguments) else fail bad("bump takes 0 to 10 degrees, with up to 3 decimals")
+    )
     "speed" =>
       :speed(parse_speed(arguments) else fail bad("speed is a whole number from 0 to 1000"))
-    "advance" => :advance(parse_leap(arguments) else fail bad("advance takes 0 to 3600 seconds"))
+    "advance" => :advance(
+      parse_leap(arguments) else fail bad("advance takes 0 to 3600 seconds, with up to 6 decimals")
+    )
     "help" => without_arguments(:help, arguments)
     "quit" => without_arguments(:quit, arguments)
     else => fail ParseError.unknown_command
@@ -159,15 +163,15 @@ fn parse_rounded(text: Str) -> Millionths? {
 }
 
 table SettingName | range: Str {
-  slack           | "0 to 5 degrees"
-  slew            | "1 to 360 degrees a second"
-  wobble          | "0 to 10 degrees"
+  slack           | "0 to 5 degrees, with up to 3 decimals"
+  slew            | "1 to 360 degrees a second, with up to 3 decimals"
+  wobble          | "0 to 10 degrees, with up to 3 decimals"
   damping         | "a whole percentage from 1 to 100"
-  buffer          | "1 to 1000 frames"
-  write_time      | "0 to 60 seconds"
-  bumps           | "0 to 60 a minute"
+  buffer          | "a whole number of frames from 1 to 1000"
+  write_time      | "0 to 60 seconds, with up to 6 decimals"
+  bumps           | "a whole number from 0 to 60 a minute"
   card_errors     | "a whole percentage from 0 to 100"
-  battery         | "1 to 50000 frames"
+  battery         | "a whole number of frames from 1 to 50000"
   seed            | "a 64-bit integer"
 }
 

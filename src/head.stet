@@ -119,6 +119,9 @@ pub type Head {
   // length.
   claim every method { @now >= old @now and keeps_time(old self, self) }
 
+  // A frame records only wobble that the mount really had, so none is called blurred for nothing.
+  claim every method { records_wobble(old self, self) }
+
 spec fn is_on_target(capture: Capture, plan: Plan) -> Bool {
   capture.shot < plan.shot_count()
     and -tolerance <= capture.yaw - plan.direction(capture.shot).yaw <= tolerance
@@ -153,6 +156,15 @@ spec fn has_ended_on_time(before: Head, after: Head) -> Bool {
 // Whether it's the same exposure, which may have been shaken since.
 spec fn continues(earlier: Capture, later: Capture) -> Bool {
   later == Capture { ..earlier, wobble: later.wobble } and later.wobble >= earlier.wobble
+}
+
+spec fn records_wobble(before: Head, after: Head) -> Bool {
+  closed = after.album.frames.get(before.album.frames.size)
+  so_far = before.camera.shutter?.capture.wobble else 0
+  (if closed is some(frame) { frame.capture.wobble == so_far })
+    and if after.camera.shutter is some(open) {
+      open.capture.wobble == max(after.mount.wobble, if closed is none { so_far } else { 0 })
+    }
 }
 
 pub fn Head.new(take plan: Plan, rig: Rig) -> Head {
@@ -229,6 +241,9 @@ spec fn Head.has_charge_to_finish(self, spare: Int) -> Bool {
 
 // Jolts the tripod, as a footstep or a slammed door does.
 pub fn Head.bump(edit self, size: Wobble) {
+  claim @mount.wobble >= size
+  claim before Mount.bump(_, felt, _) { felt == size }
+
   @jolt(size)
   @act()
 }

@@ -128,6 +128,10 @@ pub fn Mount.tick(edit self, now: Duration) {
   // Each swing takes something away, so the mount comes to rest.
   claim if not old @is_moving and old @wobble > 0 { @wobble < old @wobble }
 
+  // Apart from rounding, it takes no more than the rig's damping, and a move takes nothing.
+  claim 100 * (old @wobble - @wobble - 1) < old @wobble * @mechanics.damping
+  claim if old @is_moving { @wobble == old @wobble }
+
   if not @is_moving { @wobble = @wobble * (100 - @mechanics.damping) / 100 }
   @is_moving = false
   @due = if @wobble > 0 { now + swing_time } else { none }

@@ -208,16 +208,11 @@ pub fn Head.resume(edit self) fails Refusal {
 
 // Rejects a good frame, as when someone walked through it. A finished head goes back to work.
 pub fn Head.retake(edit self, number: Size) fails Refusal {
+  claim succeeds == (old self).can_retake(number)
   claim if succeeds { album.rejects_only(old @album, @album, number) }
 
   // A good frame is never given up if the battery then couldn't finish the panorama.
   claim if succeeds { @has_charge_to_finish(0) }
-
-  // Any good frame can be retaken, if there's charge to spare for it.
-  claim succeeds
-    == old (number < @album.frames.size
-      and @album.frames[number].status is :good
-      and @has_charge_to_finish(1))
 
   if number >= @album.frames.size { fail Refusal.no_such_frame }
   if @album.frames[number].status is not :good { fail Refusal.frame_not_good }
@@ -229,6 +224,11 @@ pub fn Head.retake(edit self, number: Size) fails Refusal {
   @note_frame(number)
   if was_finished { @announce_state() }
   @act()
+}
+
+// Any good frame can be retaken, if there's charge to spare for it.
+pub spec fn Head.can_retake(self, number: Size) -> Bool {
+  number < @album.frames.size and @album.frames[number].status is :good and @has_charge_to_finish(1)
 }
 
 // Whether the battery covers every shot that's still to come, with `spare` frames left over.

@@ -56,6 +56,32 @@ pub fn Session.run(edit self, request: Command) -> Text {
       and made.rig == old @rig
   }
 
+  // Only `rig` changes the rig for the next plan.
+  claim if request is not :rig(_) { @rig == old @rig }
+
+  // These commands reach the head, and are accepted whenever its state allows.
+  claim if request is :start | :pause | :resume {
+    (Session.try_to_run returned _)
+      == ((request, old @head?.state) is (:start, some(:ready))
+        | (:pause, some(:shooting))
+        | (:resume, some(:paused)))
+  }
+
+  claim if request is :start | :resume and Session.try_to_run returned _ {
+    @head is some(now) and now.state is not :ready | :paused
+  }
+
+  claim if request is :pause and Session.try_to_run returned _ {
+    old @head is some(was) and @head is some(now) and head.is_held(was, now)
+  }
+
+  claim if request is :retake(number) {
+    (Session.try_to_run returned _) == (old @head is some(was) and was.can_retake(number))
+  }
+
+  claim if request is :bump(size) and @head is some(now) { now.mount.wobble >= size }
+  claim before Head.bump(_, size) { request == :bump(size) }
+
   @try_to_run(request) catch reason { "error {reason.name} {reason.advice}\n" }
 }
 

@@ -4,7 +4,13 @@
 SPEC.md is a short brief. These are the readings that were chosen, and the owner may want others.
 
 - **What is the overlap a share of?** Of the field of view as an angle, and not of the picture's
-  pixels. It is a minimum where frames are furthest apart, so most frames overlap by more.
+  pixels. It is a minimum, so most frames overlap by more. Between rows it's a share of the frame's
+  height, taken at the middles of the edges. Corners sag, so with a lens over about 140° tall,
+  staggered frames can share less (69% for `fov=28x178 overlap=74`).
+- **Must each row be thinner than the last?** No, only no thicker, since the overlap comes first.
+  A wide lens often has equal rows: `fov=53x74 overlap=30` has 1, 10, 10, 10 and 1 directions.
+- **Should a head that can't settle give up?** It doesn't. With `rig damping=1 bumps=60` it stays
+  `shooting` and takes no frame until it's paused or canceled. A time limit would need a new state.
 - **Does "whole room" include the floor?** Yes. The plan covers the full sphere, so its rows thin
   out toward the floor too.
 - **Does a panorama outlive its connection?** No. Each connection has a head of its own, so that
@@ -38,7 +44,9 @@ SPEC.md is a short brief. These are the readings that were chosen, and the owner
   still to come. Frames that are spoiled later can still use that charge up.
 - The clock stands still until `start`, so `advance` is refused before then. Random bumps come only
   while the head is shooting.
-- A frame's yaw isn't wrapped, so one planned at 0 may be reported as -0.012.
+- A frame's angles aren't wrapped, so a yaw of 0 may be reported as -0.012, and a pitch of 90 as
+  90.012.
+- An angle has up to 3 decimals and a time up to 6. More are refused, except in an exposure.
 - An exposure lasts from 1 µs to 10 minutes, is rounded to a microsecond, and is echoed as it was
   written, in up to 24 characters. Two that are equally long are refused.
 - A line has at most 1,024 bytes, and blank ones are ignored. A client that closes its sending side

@@ -85,8 +85,9 @@ The proofs cover every plan, rig and order of commands. They begin once a line h
 command, and stop at the head's state, before it's written as replies and events.
 
 Proved of the plan:
-- The head shoots with the lens, overlap, exposures and rig that were asked for, and keeps them
-  until the next `plan` or `cancel`. Its directions are exactly those of its rows, with no repeats.
+- The head shoots with the lens, overlap and exposures that were asked for, and the rig as `rig`
+  last left it. It keeps them until the next `plan` or `cancel`. Its directions are exactly those of
+  its rows, with no repeats.
 - Neighboring rows overlap by at least the requested share of the frame's height, even if each is
   0.02° off. That goes for the floor's and the ceiling's frames from every side. Where one of those
   is narrower than that share, the next row spans all of it.
@@ -94,7 +95,7 @@ Proved of the plan:
   the room is within some frame's reach. Working out that reach takes trigonometry, which is only
   tested, against separate geometry. The overlap within a row, and that no hole is left, rest on it.
 - The rows run from straight down to straight up, and none has more directions than its neighbor
-  nearer the horizon.
+  nearer the horizon. It may have just as many.
 
 Proved of the frames:
 - The shutter only opens once the head has settled, within 0.02° of the planned yaw and pitch, and
@@ -112,15 +113,17 @@ Proved of the head:
 - A shooting head always has a move, a swing of its wobble, an exposure or a write due, and its
   clock never passes one. That doesn't prove that it finishes.
 - A bump that unsettles a stopped head knocks both axes, by its size or to the end of the slack.
+- Wobble dies down no faster than `damping` says, apart from rounding, and not during a move.
 - A refused command changes nothing. The head accepts `start`, `pause` and `resume` exactly when
   it's ready, shooting and paused, and `retake` for a good frame exactly when the battery covers
   that and every shot that's still to come.
 
 Only tested: that a panorama does finish, that a plan is accepted if it fits in 20,000 shots and
-refused if not, the order of retakes, how long moves, settling and writes take, how often bumps and
-card errors come, reading commands, writing replies and events, and the connections. Two tests play
-the app, and check the rules from the lines alone under random rigs, pauses, bumps and retakes.
-test/run.stet runs the largest panorama through the built server.
+refused if not, that `rig` sets the settings that it names, the order of retakes, how much wobble a
+move sets off, how long moves, swings and writes take, how `speed` and `advance` move the clock, how
+often bumps and card errors come, reading commands, writing replies and events, and the connections.
+Two tests play the app, and check the rules from the lines alone under random rigs, pauses, bumps
+and retakes. test/run.stet runs the largest panorama through the built server.
 
 Checked at run time: arithmetic, indexes, and that real time doesn't go back. A failure there would
 end just that connection.

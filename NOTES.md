@@ -1,20 +1,7 @@
 # Notes
 
 ## Open questions
-SPEC.md is a short brief. These are the readings that were chosen, and the owner may want others.
-
-- **What is the overlap a share of?** Of the field of view as an angle, and not of the picture's
-  pixels. It is a minimum, so most frames overlap by more. Between rows it's a share of the frame's
-  height, taken at the middles of the edges. Corners sag, so with a lens over about 140° tall,
-  staggered frames can share less (69% for `fov=28x178 overlap=74`).
-- **Must each row be thinner than the last?** No, only no thicker, since the overlap comes first.
-  A wide lens often has equal rows: `fov=53x74 overlap=30` has 1, 10, 10, 10 and 1 directions.
-- **Should a head that can't settle give up?** It doesn't. With `rig damping=1 bumps=60` it stays
-  `shooting` and takes no frame until it's paused or canceled. A time limit would need a new state.
-- **Does "whole room" include the floor?** Yes. The plan covers the full sphere, so its rows thin
-  out toward the floor too.
-- **Does a panorama outlive its connection?** No. Each connection has a head of its own, so that
-  developers and their test runs can share a server. An app can't reconnect to a panorama.
+None.
 
 ## Rules that must always hold
 1. Neighboring frames overlap by at least the amount I asked for, and leave no hole in the room.
@@ -29,8 +16,18 @@ SPEC.md is a short brief. These are the readings that were chosen, and the owner
 8. A shooting head never stalls: something is always due to happen.
 9. A command that's refused changes nothing.
 10. `retake` never gives up a good frame if the battery then couldn't finish the panorama.
+11. Losing the link changes nothing about the panorama. The same commands at the same simulated
+    times give the same events and frames, however often I reconnect.
+12. A head's events are numbered with no gap and no repeat. `events` gives me every one that I asked
+    for, just as it happened, or refuses.
+13. At most one connection drives a head. Another client's commands never touch my head or my
+    connection, except an accepted `attach` to my head's name.
 
 ## Other rules that a user would notice
+- Overlap is a minimum share of the field of view as an angle, and not of the picture's pixels.
+  Between rows it's a share of the frame's height, taken at the middles of the edges. Corners sag,
+  so with a lens over about 140° tall, staggered frames can share less there.
+- Neighboring rows may be equally full: `fov=53x74 overlap=30` has 1, 10, 10, 10 and 1 directions.
 - A plan always has one frame straight down, one straight up and a row on the horizon. It's shot
   from the floor up, with all of a direction's exposures together, in the order given.
 - A spoiled shot in the current direction is retaken at once. One in a direction that the head has
@@ -50,6 +47,12 @@ SPEC.md is a short brief. These are the readings that were chosen, and the owner
 - An exposure lasts from 1 µs to 10 minutes, is rounded to a microsecond, and is echoed as it was
   written, in up to 24 characters. Two that are equally long are refused.
 - A line has at most 1,024 bytes, and blank ones are ignored. A client that closes its sending side
-  ends its session.
+  ends its connection.
 - A client is dropped after 30 minutes in which it sent nothing and its head did nothing, or after a
   minute in the middle of a line.
+- A named head's 30 minutes alone begin when its connection ends, even if that was dropped as idle.
+- A replaced connection's last command takes its full effect, but `bye replaced` may come in place
+  of its remaining events and its reply.
+- A replaced connection that's too far behind to take what's being sent within 0.1 s is reset, maybe
+  in the middle of a line, and gets no `bye`. The new one's reply waits for that.
+- `events` takes a whole number of any length, so a huge one is `no_such_event`.

@@ -24,6 +24,7 @@ pub type Command =
   | bump(Wobble)
   | speed(Speed)
   | advance(Leap)
+  | events(from: Int)
   | help
   | quit
 
@@ -43,6 +44,7 @@ pub const help = """
   bump DEGREES
   speed FACTOR
   advance SECONDS
+  events FROM
   help
   quit
   """
@@ -73,6 +75,8 @@ pub fn parse(line: Str) -> Command fails ParseError {
     "advance" => :advance(
       parse_leap(arguments) else fail bad("advance takes 0 to 3600 seconds, with up to 6 decimals")
     )
+    "events" =>
+      :events(parse_event_number(arguments) else fail bad("events takes a whole number, 0 or more"))
     "help" => without_arguments(:help, arguments)
     "quit" => without_arguments(:quit, arguments)
     else => fail ParseError.unknown_command
@@ -118,6 +122,14 @@ fn only_argument(arguments: [Str]) -> Str? {
 }
 
 fn parse_frame(arguments: [Str]) -> Size? { Size.of(try (try only_argument(arguments)).to_int()) }
+
+fn parse_event_number(arguments: [Str]) -> Int? {
+  text = try only_argument(arguments)
+  if text.to_int() is some(number) and number >= 0 { return number }
+
+  // A number that's too long for an Int is still well formed, and beyond every event.
+  if text.bytes.all(byte => byte.is_digit()) { Int.max_value() } else { none }
+}
 
 fn parse_bump(arguments: [Str]) -> Wobble? {
   Wobble.of(try parse_angle(try only_argument(arguments)))

@@ -74,6 +74,11 @@ test "a number out of range is refused" {
     "speed 1 2",
     "advance 3600.000001",
     "advance -1",
+    "events",
+    "events -1",
+    "events -99999999999999999999",
+    "events 1.5",
+    "events 1 2",
     "retake -1",
     "retake 9223372036854775807",
   )

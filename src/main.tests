@@ -66,7 +66,7 @@ test "events arrive as they happen, at the chosen speed" with scenarios {
     elapsed_ms = checkpoint().at - since.at
 
     // The first direction takes 3.623 s, the other five 3.61 s each, and the last write 1 s.
-    expect events.ends_with("event state time=22.673333 state=finished\n")
+    expect events.ends_with("event state time=22.673333 state=finished seq=49\n")
 
     // The scene takes time of its own, which an instant reply shows. The server may also gather
     // events for 5 ms.
@@ -87,7 +87,7 @@ test "at speed 0, only advance moves the clock" with scenarios {
 
 test "half a line doesn't hold up the events" with scenarios {
   with_server(() => {
-    expect send_and_watch("app", "{small_plan}start\nsta").ends_with("state=finished\n")
+    expect send_and_watch("app", "{small_plan}start\nsta").ends_with("state=finished seq=49\n")
     expect send("app", "tus\n").starts_with("ok state=finished ")
   })
 }
@@ -126,7 +126,7 @@ test "the end of a panorama doesn't give half a line another minute" with scenar
   with_server(() => {
     _ = send("app", "{small_plan}start\nsta")
     wait(65s)
-    expect send("app", "").ends_with("state=finished\nbye idle\n")
+    expect send("app", "").ends_with("state=finished seq=49\nbye idle\n")
   })
 }
 
@@ -137,7 +137,8 @@ test "a command acts when it's read, and its events come before its reply" with 
     wait(100s)
     _ = send("app", "")
     reply = send("app", "pause\n")
-    expect reply.starts_with("event state time=100.") and reply.ends_with(" state=paused\nok\n")
+    expect reply.starts_with("event state time=100.")
+      and reply.ends_with(" state=paused seq=4\nok\n")
   })
 }
 
@@ -177,7 +178,7 @@ test "a silent client is kept while its head works, and dropped once both are id
   with_server(() => {
     _ = send("app", "plan fov=120x140 overlap=10 exposures=600\nstart\n")
     wait(85m)
-    expect send("app", "").ends_with("state=finished\n")
+    expect send("app", "").ends_with("state=finished seq=31\n")
     wait(10m)
     expect send("app", "") == "bye idle\n"
   })

@@ -6,4 +6,6 @@ pub table Refusal | advice: Str {
   no_such_frame   | "no frame has that number"
   frame_not_good  | "only a good frame can be rejected"
   battery_empty   | "the camera has no charge to spare for a retake"
+  no_such_event   | "the head's events haven't reached that number"
+  events_gone     | "those events are no longer kept, so use status and frames"
 }

@@ -77,17 +77,27 @@ pub fn status(head: Head) -> Text {
     + " good={good} spoiled={spoiled} shots={head.plan.shot_count()}\n"
 }
 
-pub fn event(plan: Plan, happened: Event) -> Text {
+// Writes a line for each event, beginning with `word`. They're numbered from `first`.
+pub fn events(word: Str, plan: Plan, happened: [Event], first: Int) -> Text {
+  var lines = ""
+  for offset, event in happened {
+    lines.add("{word} {event_fields(plan, event)} seq={first + offset}\n")
+  }
+
+  lines
+}
+
+fn event_fields(plan: Plan, happened: Event) -> Text {
   time = "time={seconds(happened.at)}"
   match happened.what {
     :moving(shot) => {
-      "event moving {time} direction={plan.direction_number(shot)} {angles(plan.direction(shot))}\n"
+      "moving {time} direction={plan.direction_number(shot)} {angles(plan.direction(shot))}"
     }
-    :settling(wobble) => "event settling {time} wobble={degrees(wobble)}\n"
-    :bumped(wobble) => "event bumped {time} wobble={degrees(wobble)}\n"
-    :buffer_full => "event buffer_full {time}\n"
-    :shutter(number, shot) => "event shutter {time} frame={number} {shot_fields(plan, shot)}\n"
-    :frame(number, frame) => "event frame {time} {frame_fields(plan, number, frame)}\n"
-    :entered(state) => "event state {time} state={state.name}\n"
+    :settling(wobble) => "settling {time} wobble={degrees(wobble)}"
+    :bumped(wobble) => "bumped {time} wobble={degrees(wobble)}"
+    :buffer_full => "buffer_full {time}"
+    :shutter(number, shot) => "shutter {time} frame={number} {shot_fields(plan, shot)}"
+    :frame(number, frame) => "frame {time} {frame_fields(plan, number, frame)}"
+    :entered(state) => "state {time} state={state.name}"
   }
 }

@@ -2,6 +2,7 @@
 import ./album
 import ./command { Command, Speed }
 import ./head { Head }
+import ./journal { Journal }
 import ./plan
 import ./refusal { Refusal }
 import ./report
@@ -15,6 +16,7 @@ pub type Session {
   rig: Rig = Rig {},  // for the next plan
   speed: Speed = 1,
   clock: Duration = 0s,  // the simulated time, which the head catches up with in `next_events`
+  journal: Journal = Journal(),
 }
   // No order of commands leaves the head shooting with nothing due, or ahead of the clock.
   claim if @head is some(running) { not running.is_stalled() and running.now <= @clock }
@@ -92,6 +94,7 @@ fn Session.try_to_run(edit self, request: Command) -> Text fails Refusal {
       planned = plan.make(framing, exposures) else fail Refusal.too_many_shots
       @head = Head(planned, @rig)
       @clock = 0s
+      @journal.discard()
       return report.rows(planned)
     }
     :shots => return report.shots(@planned_head().plan)
@@ -106,13 +109,17 @@ fn Session.try_to_run(edit self, request: Command) -> Text fails Refusal {
       return report.settings(@rig)
     }
     :bump(size) => @planned_head().bump(size)
-    :cancel => @head = none
+    :cancel => {
+      @head = none
+      @journal.discard()
+    }
     :speed(speed) => @speed = speed
     :advance(leap) => {
       if @planned_head().state is :ready { fail Refusal.wrong_state }
       @clock += leap
       return "ok time={report.seconds(@clock)}\n"
     }
+    :events(from) => return @past_events(from)
     :help => return command.help.lines().map(usage => "usage {usage}\n").join("") + "ok\n"
     :quit => {}
   }
@@ -121,6 +128,18 @@ fn Session.try_to_run(edit self, request: Command) -> Text fails Refusal {
 }
 
 fn Session.planned_head(self) -> edit Head fails Refusal { @head else fail Refusal.no_plan }
+
+// Kept events all belong to the current plan, so they're written just as they were at the time.
+fn Session.past_events(self, from: Int) -> Text fails Refusal {
+  events = @journal.since(from)
+  lines = if @head is some(running) {
+    report.events("past", running.plan, events, from)
+  } else {
+    ""
+  }
+
+  lines + "ok next={@journal.next}\n"
+}
 
 // Tells the session how much real time has passed. The clock only runs once the head has started.
 pub fn Session.pass_time(edit self, elapsed: Duration) {
@@ -150,5 +169,7 @@ pub fn Session.next_events(edit self) -> Text? {
 
   events = running.take_events()
   if steps == 0 and events.is_empty() { return none }
-  events.map(event => report.event(running.plan, event)).join("")
+  first = @journal.next
+  @journal.record(events)
+  report.events("event", running.plan, events, first)
 }

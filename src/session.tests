@@ -40,19 +40,19 @@ test "a frame is reported at each stage" {
   var session = Session()
   _ = session.send("plan fov=120x140 overlap=10 exposures=1/100")
   expect session.send("start").lines() == [
-    "event state time=0.000000 state=shooting",
-    "event moving time=0.000000 direction=0 yaw=0.000 pitch=-90.000",
+    "event state time=0.000000 state=shooting seq=0",
+    "event moving time=0.000000 direction=0 yaw=0.000 pitch=-90.000 seq=1",
     "ok",
   ]
 
   shot = "shot=0 direction=0 exposure=1/100"
   capture = "{shot} yaw=0.006 pitch=-89.999 wobble=0.014 opened=2.613333"
   expect session.send("advance 3.7").lines() == [
-    "event settling time=1.513333 wobble=0.800",
-    "event shutter time=2.613333 frame=0 {shot}",
-    "event frame time=2.623333 frame=0 status=saving {capture}",
-    "event moving time=2.623333 direction=1 yaw=0.000 pitch=0.000",
-    "event frame time=3.623333 frame=0 status=good {capture}",
+    "event settling time=1.513333 wobble=0.800 seq=2",
+    "event shutter time=2.613333 frame=0 {shot} seq=3",
+    "event frame time=2.623333 frame=0 status=saving {capture} seq=4",
+    "event moving time=2.623333 direction=1 yaw=0.000 pitch=0.000 seq=5",
+    "event frame time=3.623333 frame=0 status=good {capture} seq=6",
     "ok time=3.700000",
   ]
   expect session.send("frames") == "taken frame=0 status=good {capture}\nok frames=1\n"
@@ -80,9 +80,9 @@ test "a paused panorama is kept until it's resumed or canceled" {
   _ = session.send(small_plan)
   expect session.send(each("pause", "resume")).starts_with("error wrong_state ")
   _ = session.send("start")
-  expect session.send("pause") == "event state time=0.000000 state=paused\nok\n"
+  expect session.send("pause") == "event state time=0.000000 state=paused seq=2\nok\n"
   expect session.send(small_plan).starts_with("error wrong_state ")
-  expect session.send("resume") == "event state time=0.000000 state=shooting\nok\n"
+  expect session.send("resume") == "event state time=0.000000 state=shooting seq=3\nok\n"
   expect session.send("cancel") == "ok\n"
   expect session.send("status") == "ok state=idle\n"
 }
@@ -98,7 +98,7 @@ test "a retake is reported as a rejected frame" {
 test "a bump is reported, and so is the frame that it blurs" {
   var session = Session()
   for line in [small_plan, "start", "advance 3"] { _ = session.send(line) }
-  expect session.send("bump 0.5") == "event bumped time=3.000000 wobble=0.504\nok\n"
+  expect session.send("bump 0.5") == "event bumped time=3.000000 wobble=0.504 seq=6\nok\n"
   expect session.send("advance 1").contains(" frame=1 status=blurred shot=1 ")
 }
 
@@ -147,6 +147,50 @@ test "a seed repeats a panorama, however its time is cut up" {
   expect whole.send("frames") == sliced.send("frames")
 }
 
+const short_plan = "plan fov=120x140 overlap=10 exposures=1/100"
+
+test "events repeats what happened from a number on, with each frame's status as it was" {
+  var session = Session()
+  for line in [short_plan, "start", "advance 63"] { _ = session.send(line) }
+  past = session.send("events 4")
+  expect past.starts_with("past frame time=2.623333 frame=0 status=saving ")
+  expect past.lines()[27..] == ["past state time=16.673333 state=finished seq=31", "ok next=32"]
+  expect session.send("events 32") == "ok next=32\n"
+  beyond = each("33", "9223372036854775807", "99999999999999999999")
+  expect session.send("events {beyond}").starts_with("error no_such_event ")
+  expect session.send("events 4") == past
+}
+
+test "plan and cancel discard the kept events, and the numbering goes on" {
+  var session = Session()
+  expect session.send("events 0") == "ok next=0\n"
+  for line in [short_plan, "start", "advance 63"] { _ = session.send(line) }
+  _ = session.send(each("cancel", short_plan))
+  expect session.send("events 31")
+    == "error events_gone those events are no longer kept, so use status and frames\n"
+  expect session.send("events 32") == "ok next=32\n"
+  _ = session.send(short_plan)
+  expect session.send("start").starts_with("event state time=0.000000 state=shooting seq=32\n")
+}
+
+test "a plan that's refused discards no events" {
+  var session = Session()
+  for line in [short_plan, "start", "advance {each(3, 63)}"] { _ = session.send(line) }
+  before = session.send("events 0")
+  expect session.send("plan fov=3x3 overlap=30 exposures=1,2,3").starts_with("error ")
+  expect session.send("events 0") == before
+}
+
+test "the 10,001st event pushes out the first" {
+  var session = Session()
+  _ = session.send(short_plan)
+  for _ in 0..10_001 { _ = session.send("bump 0") }
+  expect session.send("events 0").starts_with("error events_gone ")
+  past = session.send("events 1")
+  expect past.lines()[0] == "past bumped time=0.000000 wobble=0.000 seq=1"
+  expect past.lines()[10_000..] == ["ok next=10001"]
+}
+
 // Plays the app. It knows only the lines that it's sent, and checks the rules against each one.
 type Watcher {
   buffer_size: Int,
@@ -160,6 +204,7 @@ type Watcher {
   opened_at: F64 = 0.0,
   unsettled_until: F64 = 0.0,
   listing: Map<Text, Text> = Map(),  // what `frames` should say of each frame
+  past: List<Text> = [],             // what `events` should say of each event
 }
 
 // Half a microsecond, which allows for floats and not for a wrong time.
@@ -191,6 +236,11 @@ fn Watcher.see_wobble(edit self, line: Str) {
 }
 
 fn Watcher.see(edit self, line: Str) {
+  if line.strip_prefix("event ") is some(rest) {
+    expect rest.ends_with(" seq={@past.size}")
+    @past.push("past {rest}\n")
+  }
+
   match line.words().list() {
     ["planned", ..] => @planned[shot_in(line)] = (number(line, "yaw"), number(line, "pitch"))
     ["event", "state", ..] => {
@@ -245,7 +295,8 @@ fn Watcher.see_frame(edit self, line: Str) {
     and (number(line, "pitch") - pitch).abs() < 0.0205
   if status != "blurred" { expect number(line, "wobble") <= 0.02 }
   @frames[field(line, "frame")] = (shot, status)
-  @listing[field(line, "frame")] = "taken {line.words().list()[3..].join(" ")}\n"
+  words = line.words().list()
+  @listing[field(line, "frame")] = "taken {words[3..words.size - 1].join(" ")}\n"
 }
 
 // What the app is told when it asks has to agree with the events that it was sent.
@@ -277,6 +328,10 @@ fn Watcher.play(edit self, settings: Str, steps: [Step]) {
     @compare(status, frames)
     if lines.contains("error ") { expect lines.lines().size == 1 and status + frames == before }
     before = status + frames
+  }
+
+  for from in [0, @past.size / 2] {
+    expect session.send("events {from}") == @past[from..].join("") + "ok next={@past.size}\n"
   }
 }
 

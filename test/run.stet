@@ -24,20 +24,26 @@ fn main() {
   }
 }
 
-// Sends the commands, and returns all that arrives up to a last line that ends with `ending`.
-fn exchange(client: net.Conn, commands: Str, ending: Str) -> Text {
+// Sends the commands, and returns all that arrives up to a last line that contains `marker`.
+fn exchange(client: net.Conn, commands: Str, marker: Str) -> Text {
   client.add(commands.bytes)
   var received = List<u8>()
-  while not received.ends_with(ending) {
+  while not last_line(received).contains(marker) {
     received.extend(tasks.limit_waits(60s, () => client.next()) else panic("the server hung up"))
   }
 
   received.utf8_lossy()
 }
 
+// Returns the last line with its newline, or nothing if that hasn't all arrived.
+fn last_line(received: [u8]) -> [u8] {
+  before_newline = received.strip_suffix("\n") else return received[..0]
+  received[(before_newline.find_last('\n') else -1) + 1..]
+}
+
 // Checks that the list of frames has one good frame for each shot, and returns its length.
 fn check_frames(client: net.Conn, shots: Int) -> Int {
-  listing = exchange(client, "frames\nquit\n", "\nok\n")
+  listing = exchange(client, "frames\nquit\n", "ok\n")
   frames = listing.lines().filter(line => line.starts_with("taken "))
   good = frames.filter(line => line.contains(" status=good "))
   good_shots = Set.of(good.filter_map(line => line.words().get(3)))
@@ -53,10 +59,10 @@ fn shoot_the_largest_panorama(port: net.Port) {
     client,
     "speed 0\nrig slew=360 wobble=0 write_time=0.02 buffer=1000 card_errors=59\n"
       + "plan fov=13x20 overlap=0 exposures={exposures}\nshots\n",
-    "\nok shots=20000\n",
+    "ok shots=20000\n",
   )
 
-  events = exchange(client, "start\nadvance 3600\n", "\nok time=3600.000000\n")
+  events = exchange(client, "start\nadvance 3600\n", "ok time=3600.000000\n")
   if not events.contains("state=finished") { panic("the panorama didn't finish") }
   if check_frames(client, 20_000) < 48_000 { panic("too few frames were spoiled") }
 }
@@ -67,7 +73,7 @@ fn shoot_in_real_time(port: net.Port, seed: Int) {
     client,
     "speed 200\nrig bumps=10 card_errors=10 seed={seed}\n"
       + "plan fov=53x74 overlap=25 exposures=1/60,1/15,1/4\nstart\n",
-    "state=finished\n",
+    " state=finished ",
   )
 
   _ = check_frames(client, 90)

@@ -1,0 +1,33 @@
+// Numbers a head's events, and keeps the latest ones for an app that missed them.
+import ./head { Event }
+import ./refusal { Refusal }
+
+const max_kept = 10_000
+
+pub type Journal {
+  kept: Deque<Event> = Deque(),
+  pub readonly next: Size = 0,  // the number that the next event will get
+}
+
+pub fn Journal.new() -> Journal { Journal {} }
+
+// Returns the number of the oldest event that's kept, or `next` if none is.
+pub fn Journal.first(self) -> Int { @next - @kept.size }
+
+pub fn Journal.record(edit self, events: [Event]) {
+  for event in events {
+    if @kept.size == max_kept { @kept.pop_front() }
+    @kept.push_back(event)
+    @next += 1
+  }
+}
+
+// Forgets the events that are kept. The numbering goes on.
+pub fn Journal.discard(edit self) { @kept.clear() }
+
+// Returns the events numbered `from` or later, in order.
+pub fn Journal.since(self, from: Int) -> List<Event> fails Refusal {
+  if from > @next { fail Refusal.no_such_event }
+  if from < @first() { fail Refusal.events_gone }
+  List.filled_by(@next - from, i => @kept[from - @first() + i])
+}

@@ -10,6 +10,9 @@ pub type Leap = Duration where 0s <= it <= 1h
 // Simulated seconds for each real one. At 0, only `advance` moves the clock.
 pub type Speed = Int where 0 <= it <= 1000
 
+pub type Name = Text
+  where 1 <= it.size <= 32 and it.bytes.all(byte => byte is 'a'..='z' | '0'..='9' | '-')
+
 pub type Command =
   | plan(Framing, Bracket)
   | shots

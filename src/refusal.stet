@@ -8,4 +8,5 @@ pub table Refusal | advice: Str {
   battery_empty   | "the camera has no charge to spare for a retake"
   no_such_event   | "the head's events haven't reached that number"
   events_gone     | "those events are no longer kept, so use status and frames"
+  too_many_heads  | "no more heads can have names until one is released or forgotten"
 }

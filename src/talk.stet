@@ -3,7 +3,7 @@ import net
 import tasks
 import server/listener
 import ./command
-import ./session { Session }
+import ./simulator { Simulator }
 
 const max_line_size = 1024
 
@@ -23,15 +23,12 @@ pub const options: listener.Options = listener.Options {
 }
 
 pub fn handle_connection(edit connection: listener.Connection) {
-  var simulator = Session(), synced_at = Clock.monotonic()
+  var simulator = Simulator(Clock.monotonic())
   loop {
-    next_step_at = simulator.time_to_next_step().map(wait => synced_at + wait)
-    line = wait_for_line(edit connection, next_step_at)
+    line = wait_for_line(edit connection, simulator.next_step_at())
 
     // A command acts at the moment it's read, so whatever was due by then happens first.
-    now = Clock.monotonic()
-    simulator.pass_time(now - synced_at)
-    synced_at = now
+    simulator.sync(Clock.monotonic())
     send_events(edit connection, edit simulator)
 
     if line is some(text) and not text.is_blank() {
@@ -62,7 +59,7 @@ fn has_line(connection: listener.Connection) -> Bool {
 
 type Next = carry_on | close
 
-fn answer(edit connection: listener.Connection, edit simulator: Session, line: Str) -> Next {
+fn answer(edit connection: listener.Connection, edit simulator: Simulator, line: Str) -> Next {
   request = command.parse(line) catch error {
     match error {
       :bad_argument(reason) => {
@@ -77,14 +74,14 @@ fn answer(edit connection: listener.Connection, edit simulator: Session, line: S
     }
   }
 
-  reply = simulator.run(request)
+  reply = simulator.session.run(request)
   send_events(edit connection, edit simulator)
   connection.send(reply)
   if request is :quit { :close } else { :carry_on }
 }
 
-fn send_events(edit connection: listener.Connection, edit simulator: Session) {
-  while simulator.next_events() is some(lines) {
+fn send_events(edit connection: listener.Connection, edit simulator: Simulator) {
+  while simulator.session.next_events() is some(lines) {
     connection.send(lines)
     if not tasks.yield_now() { fail listener.EndReason.aborted }
   }

@@ -1,0 +1,60 @@
+// The named heads, and who holds each one. A head is only ever run by the one task that holds it,
+// so a bug or a long computation there can't reach the others. It's parked here to change hands.
+import ./command { Name }
+import ./refusal { Refusal }
+import ./simulator { Simulator }
+
+const max_names = 64
+
+// A *client* is the number of a task that can hold a head. The first in line holds this one, or may
+// collect it, and has to hand it over as soon as there's another behind it.
+data Place { line: List<Int> = [], parked: Simulator? = none }
+
+pub type Roster { places: Map<Name, Place> = Map(), names: Map<Int, Name> = Map() }
+
+pub fn Roster.new() -> Roster { Roster {} }
+
+pub fn Roster.name_of(self, client: Int) -> Name? { @names.get(client) }
+
+pub fn Roster.holder(self, name: Name) -> Int? { (try @places.get(name)).line.first() }
+
+// Whether the client holds a head that a newer one is waiting for.
+pub fn Roster.is_replaced(self, client: Int) -> Bool {
+  @names.get(client) is some(name)
+    and @places.get(name) is some(place)
+    and place.line.size > 1
+    and place.line[0] == client
+}
+
+// Puts the client last in line for a name, which may be new.
+pub fn Roster.join(edit self, client: Int, name: Name) fails Refusal {
+  if @names.has(client) { fail Refusal.wrong_state }
+  if not @places.has(name) and @places.size >= max_names { fail Refusal.too_many_heads }
+  @places.get_or_insert(name, Place {}).line.push(client)
+  @names[client] = name
+}
+
+// Gives the holder its parked head. If there's none, the name is for the client's own.
+pub fn Roster.collect(edit self, client: Int) -> Simulator? {
+  edit place = @place_held_by(client) else return none
+  place.parked.take()
+}
+
+// Takes a head back from its holder. One that never collected has no head of that name to give.
+pub fn Roster.park(edit self, client: Int, take head: Simulator) {
+  edit place = @place_held_by(client) else return
+  if place.parked is none { place.parked = head }
+}
+
+fn Roster.place_held_by(self, client: Int) -> edit Place? {
+  name = try @names.get(client)
+  if @holder(name) == client { @places.get(name) } else { none }
+}
+
+// Takes the client out of its line. That frees the name, unless its head is parked or wanted.
+pub fn Roster.leave(edit self, client: Int) {
+  name = @names.swap_remove(client) else return
+  edit place = @places.get(name) else panic("a client's name has a place")
+  place.line.retain(other => other != client)
+  if place.line.is_empty() and place.parked is none { @places.swap_remove(name) }
+}

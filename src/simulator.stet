@@ -1,0 +1,18 @@
+// A session that runs in real time. Its clock goes with it when it passes to another task, so no
+// time is lost or counted twice.
+import ./session { Session }
+
+pub type Simulator { pub session: Session = Session(), synced_at: MonotonicTime }
+
+pub fn Simulator.new(now: MonotonicTime) -> Simulator { Simulator { synced_at: now } }
+
+// Brings the session's clock up to date. Its head then has to catch up.
+pub fn Simulator.sync(edit self, now: MonotonicTime) {
+  @session.pass_time(now - @synced_at)
+  @synced_at = now
+}
+
+// Returns none if the head is waiting for a command.
+pub fn Simulator.next_step_at(self) -> MonotonicTime? {
+  @session.time_to_next_step().map(wait => @synced_at + wait)
+}

@@ -13,6 +13,9 @@ pub type Speed = Int where 0 <= it <= 1000
 pub type Name = Text
   where 1 <= it.size <= 32 and it.bytes.all(byte => byte is 'a'..='z' | '0'..='9' | '-')
 
+// A Command is for the connection's head. The others are about which head that is.
+pub type Request = attach(Name) | release | run(Command)
+
 pub type Command =
   | plan(Framing, Bracket)
   | shots
@@ -47,6 +50,8 @@ pub const help = """
   bump DEGREES
   speed FACTOR
   advance SECONDS
+  attach NAME
+  release
   events FROM
   help
   quit
@@ -54,6 +59,16 @@ pub const help = """
 
 type Thousandths = Decimal(3)
 type Millionths = Decimal(6)
+
+pub fn parse_request(line: Str) -> Request fails ParseError {
+  match line.words().first() {
+    some("attach") => :attach(
+      parse_name(line.words().list()[1..]) else fail bad("a name is 1 to 32 of a-z, 0-9 and -")
+    )
+    some("release") => without_arguments(Request.release, line.words().list()[1..])
+    else => :run(parse(line))
+  }
+}
 
 pub fn parse(line: Str) -> Command fails ParseError {
   words = line.words().list()
@@ -88,7 +103,7 @@ pub fn parse(line: Str) -> Command fails ParseError {
 
 fn bad(reason: Str) -> ParseError { :bad_argument(reason) }
 
-fn without_arguments(take command: Command, arguments: [Str]) -> Command fails ParseError {
+fn without_arguments<T>(take command: T, arguments: [Str]) -> T fails ParseError {
   if not arguments.is_empty() { fail bad("this command takes no arguments") }
   command
 }
@@ -125,6 +140,8 @@ fn only_argument(arguments: [Str]) -> Str? {
 }
 
 fn parse_frame(arguments: [Str]) -> Size? { Size.of(try (try only_argument(arguments)).to_int()) }
+
+fn parse_name(arguments: [Str]) -> Name? { Name.of(try only_argument(arguments)) }
 
 fn parse_event_number(arguments: [Str]) -> Int? {
   text = try only_argument(arguments)

@@ -132,3 +132,14 @@ test parse_shutter_time {
   "inf"                  => none
   "nan"                  => none
 }
+
+test "a name is 1 to 32 small letters, digits and hyphens" {
+  name = each("a", "-", "az-09", "x".repeat(32))
+  expect parse_request("attach {name}") is :attach(parsed) and parsed == name
+}
+
+test "a malformed attach or release is refused" {
+  too_long = "attach {"x".repeat(33)}"
+  line = each(too_long, "attach", "attach Den", "attach a b", "attach a_b", "attach é", "release a")
+  expect parse_request(line) fails :bad_argument(_)
+}

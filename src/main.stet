@@ -1,11 +1,14 @@
 // panohead --listen HOST:PORT
 //
-// Plays a motorized panorama head and its camera. Each connection gets a head of its own.
+// Plays a motorized panorama head and its camera. Each connection gets a head of its own, which
+// outlives it if it's given a name.
 
 import cli
 import net
 import tasks
 import server/listener
+import ./names { Names }
+import ./roster { Roster }
 import ./talk
 
 data Options is cli.Cli {
@@ -15,13 +18,15 @@ data Options is cli.Cli {
 // The exit code is 2 for a bad option, and 1 for any other failure.
 fn main() {
   Options { listen: address } = cli.read<Options>("panohead")
-  has_listened = listener.serve(
-    address.host,
-    address.port,
-    talk.options,
-    port => Console.line("listening on {address.line_with_port(port)}"),
-    connection => talk.handle_connection(edit connection),
-    talk.send_goodbye,
-  )
-  if not has_listened { tasks.quit(1) }
+  with Names = Roster() {
+    has_listened = listener.serve(
+      address.host,
+      address.port,
+      talk.options,
+      port => Console.line("listening on {address.line_with_port(port)}"),
+      connection => talk.handle_connection(edit connection),
+      talk.send_goodbye,
+    )
+    if not has_listened { tasks.quit(1) }
+  }
 }

@@ -1,6 +1,6 @@
 // These tests run the real main on a simulated network and clock.
 import tasks
-import server/scenarios { checkpoint, send_sigterm, wait, write_bytes, write_bytes_until }
+import server/scenarios { checkpoint, close, send_sigterm, wait, write_bytes, write_bytes_until }
 
 fn with_server(scenario: fn()) {
   scenarios.run(main, settings: ["--listen", "127.0.0.1:8090"], scenario)
@@ -205,5 +205,130 @@ test "clients that shoot at once each have a head of their own" with scenarios {
       ),
     )
     expect together == [alone, alone, alone]
+  })
+}
+
+const short_plan = "plan fov=120x140 overlap=10 exposures=1/100\n"
+
+// Returns the live and the repeated events among the lines, without their first words.
+fn events_in(lines: Str) -> List<Text> {
+  lines.lines().filter_map(
+    line => (line.strip_prefix("event ") else line.strip_prefix("past ")).map(rest => "{rest}")
+  )
+}
+
+fn expect_replaced(connection: Str) {
+  goodbye = write_bytes(connection, "", 1s)
+  expect goodbye.bytes() == "bye replaced\n" and goodbye.is_closed()
+}
+
+test "an app reconnects to its head, and asks for what it missed" with scenarios {
+  with_server(() => {
+    expect send("a", "help\n").contains("usage attach NAME\nusage release\nusage events FROM\n")
+    expect send("a", "speed 0\nattach den\n")
+      == "ok\nok head=den new=yes state=idle first=0 next=0\n"
+    expect events_in(send("a", "{short_plan}start\nadvance 3\n")).size == 6
+    close("a")
+
+    expect send("b", "attach den\n") == "ok head=den new=no state=shooting first=0 next=6\n"
+    expect send("b", "events 5\n")
+      == "past moving time=2.623333 direction=1 yaw=0.000 pitch=0.000 seq=5\nok next=6\n"
+    rest = send("b", "advance 60\n")
+    expect events_in(rest).size == 26 and rest.lines()[0].ends_with(" seq=6")
+    expect rest.ends_with("event state time=16.673333 state=finished seq=31\nok time=63.000000\n")
+  })
+}
+
+test "a head keeps its own rig, and a newcomer's is given up" with scenarios {
+  with_server(() => {
+    settings = send("a", "rig seed=7\n")
+    _ = send("a", "attach den\n")
+    expect send("a", "rig\n") == settings
+    _ = send("b", "rig battery=3\nattach den\n")
+    expect send("b", "rig\n") == settings
+  })
+}
+
+test "the newest attach wins, and the old connection is told" with scenarios {
+  with_server(() => {
+    _ = send("a", "speed 0\nattach den\n{short_plan}start\npause\n{each("", "resu")}")
+    expect send("b", "attach den\n") == "ok head=den new=no state=paused first=0 next=3\n"
+    expect_replaced("a")
+    expect send("b", "advance 60\n")
+      == "event settling time=1.513333 wobble=0.800 seq=3\nok time=60.000000\n"
+  })
+}
+
+test "a connection that has stopped reading loses its head, and no more of it is run"
+    with scenarios {
+  with_server(() => {
+    _ = send("a", "attach den\n{long_plan}")
+    flood = each("shots\n", "help\n".repeat(2000))
+    _ = write_bytes("a", flood + each("cancel\n", "release\n", "start\n"), 0s)
+    wait(1s)
+    expect send("b", "attach den\n") == "ok head=den new=no state=ready first=0 next=0\n"
+    expect write_bytes("a", "", 1s).is_closed()
+    expect send("c", "attach den\n") == "ok head=den new=no state=ready first=0 next=0\n"
+  })
+}
+
+test "an attach or a release that's refused touches no one" with scenarios {
+  with_server(() => {
+    _ = send("a", "attach den\n")
+    for name in ["den", "hall"] {
+      expect send("a", "attach {name}\n").starts_with("error wrong_state ")
+    }
+
+    _ = send("b", short_plan)
+    for line in ["attach den\n", "release\n"] {
+      expect send("b", line).starts_with("error wrong_state ")
+    }
+
+    for name in ["Den", "", "x".repeat(33)] {
+      expect send("b", "attach {name}\n").starts_with("error bad_argument ")
+    }
+
+    expect send("a", "status\nrelease\n") == "ok state=idle\nok\n"
+  })
+}
+
+test "64 heads can have names, and release frees a place at once" with scenarios {
+  with_server(() => {
+    for i in 1..=64 {
+      expect send("app", "attach h{i}\n").contains(" new=yes ")
+      close("app")
+    }
+
+    expect send("a", "attach extra\n").starts_with("error too_many_heads ")
+    expect send("b", "attach h1\n").contains(" new=no ")
+    expect send("b", "attach extra\n").starts_with("error wrong_state ")
+    expect send("b", "{short_plan}release\n").ends_with("\nok\n")
+    expect send("b", "status\n").starts_with("ok state=ready ")
+    expect send("a", "attach extra\n").contains(" new=yes ")
+    expect send("b", "attach h1\n").starts_with("error wrong_state ")
+    expect send("c", "attach h1\n").starts_with("error too_many_heads ")
+  })
+}
+
+test "a released head keeps its numbering, and has no more to do with its old name" with scenarios {
+  with_server(() => {
+    _ = send("a", "attach den\n{short_plan}bump 0\nrelease\n")
+    expect send("b", "attach den\n") == "ok head=den new=yes state=idle first=0 next=0\n"
+    expect send("a", "cancel\nattach hall\nrelease\nquit\n")
+      == "ok\nok head=hall new=yes state=idle first=1 next=1\nok\nok\n"
+    expect send("b", "status\n") == "ok state=idle\n"
+    expect send("c", "attach hall\n") == "ok head=hall new=yes state=idle first=0 next=0\n"
+  })
+}
+
+test "of clients that attach at once, each is answered and just one keeps the head" with scenarios {
+  with_server(() => {
+    _ = send("first", "speed 0\nattach den\n{short_plan}start\n")
+    replies = simulate(only: [], () => tasks.map_index(4, i => send("app-{i}", "attach den\n")))
+    heard = tasks.map_index(4, i => replies[i] + send("app-{i}", ""))
+    attached = "ok head=den new=no state=shooting first=0 next=2\n"
+    expect heard.count(lines => lines == attached) == 1
+    expect heard.count(lines => lines == "{attached}bye replaced\n") == 3
+    expect_replaced("first")
   })
 }

@@ -3,6 +3,7 @@ import ./album { Frame }
 import ./angle { Direction }
 import ./head { Event, Head }
 import ./plan { Plan }
+import ./refusal { Refusal }
 import ./rig { Rig }
 
 type Thousandths = Decimal(3)
@@ -26,6 +27,8 @@ fn frame_fields(plan: Plan, number: Size, frame: Frame) -> Text {
     + " yaw={degrees(capture.yaw)} pitch={degrees(capture.pitch)}"
     + " wobble={degrees(capture.wobble)} opened={seconds(capture.opened_at)}"
 }
+
+pub fn error(reason: Refusal) -> Text { "error {reason.name} {reason.advice}\n" }
 
 pub fn rows(plan: Plan) -> Text {
   var lines = ""

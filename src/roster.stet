@@ -1,18 +1,32 @@
 // The named heads, and who holds each one. A head is only ever run by the one task that holds it,
 // so a bug or a long computation there can't reach the others. It's parked here to change hands.
+import tasks
 import ./command { Name }
 import ./refusal { Refusal }
 import ./simulator { Simulator }
 
 const max_names = 64
+const line_changed = tasks.Notify.new()
+
+// A client is woken when it becomes a head's holder, and when another joins the line behind it.
+pub fn news_for(client: Int) -> tasks.Notify { line_changed.derive(client) }
 
 // A *client* is the number of a task that can hold a head. The first in line holds this one, or may
 // collect it, and has to hand it over as soon as there's another behind it.
 data Place { line: List<Int> = [], parked: Simulator? = none }
 
-pub type Roster { places: Map<Name, Place> = Map(), names: Map<Int, Name> = Map() }
+pub type Roster {
+  places: Map<Name, Place> = Map(),
+  names: Map<Int, Name> = Map(),
+  client_count: Int = 0,
+}
 
 pub fn Roster.new() -> Roster { Roster {} }
+
+pub fn Roster.new_client(edit self) -> Int {
+  @client_count += 1
+  @client_count
+}
 
 pub fn Roster.name_of(self, client: Int) -> Name? { @names.get(client) }
 
@@ -32,6 +46,7 @@ pub fn Roster.join(edit self, client: Int, name: Name) fails Refusal {
   if not @places.has(name) and @places.size >= max_names { fail Refusal.too_many_heads }
   @places.get_or_insert(name, Place {}).line.push(client)
   @names[client] = name
+  @wake_holder(name)
 }
 
 // Gives the holder its parked head. If there's none, the name is for the client's own.
@@ -57,4 +72,9 @@ pub fn Roster.leave(edit self, client: Int) {
   edit place = @places.get(name) else panic("a client's name has a place")
   place.line.retain(other => other != client)
   if place.line.is_empty() and place.parked is none { @places.swap_remove(name) }
+  @wake_holder(name)
+}
+
+fn Roster.wake_holder(self, name: Name) {
+  if @holder(name) is some(client) { news_for(client).wake_all() }
 }

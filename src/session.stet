@@ -1,7 +1,8 @@
-// One client's simulator. It runs commands, and uses neither the network nor the clock.
+// One head, through all of its panoramas. It runs commands, and uses neither the network nor the
+// clock.
 import ./album
 import ./command { Command, Speed }
-import ./head { Head }
+import ./head { Event, Head }
 import ./journal { Journal }
 import ./plan
 import ./refusal { Refusal }
@@ -84,7 +85,7 @@ pub fn Session.run(edit self, request: Command) -> Text {
   claim if request is :bump(size) and @head is some(now) { now.mount.wobble >= size }
   claim before Head.bump(_, size) { request == :bump(size) }
 
-  @try_to_run(request) catch reason { "error {reason.name} {reason.advice}\n" }
+  @try_to_run(request) catch reason { report.error(reason) }
 }
 
 fn Session.try_to_run(edit self, request: Command) -> Text fails Refusal {
@@ -129,6 +130,13 @@ fn Session.try_to_run(edit self, request: Command) -> Text fails Refusal {
 
 fn Session.planned_head(self) -> edit Head fails Refusal { @head else fail Refusal.no_plan }
 
+pub fn Session.is_idle(self) -> Bool { @head is none }
+
+// Returns the fields that tell an app which has just attached how far the head has got.
+pub fn Session.progress(self) -> Text {
+  "state={@head?.state.name else "idle"} first={@journal.first()} next={@journal.next}"
+}
+
 // Kept events all belong to the current plan, so they're written just as they were at the time.
 fn Session.past_events(self, from: Int) -> Text fails Refusal {
   events = @journal.since(from)
@@ -158,6 +166,13 @@ pub fn Session.time_to_next_step(self) -> Duration? {
 // Runs the head a batch closer to the session's clock, and returns the lines for what happened,
 // which may be empty. Returns none once the head has caught up and everything has been reported.
 pub fn Session.next_events(edit self) -> Text? {
+  first = @journal.next
+  events = try @run_batch()
+  report.events("event", (try @head).plan, events, first)
+}
+
+// Does the work of `next_events` without writing the lines, for when no one is listening.
+pub fn Session.run_batch(edit self) -> List<Event>? {
   edit running = @head else return none
   spec before = running
   var steps = 0
@@ -169,7 +184,6 @@ pub fn Session.next_events(edit self) -> Text? {
 
   events = running.take_events()
   if steps == 0 and events.is_empty() { return none }
-  first = @journal.next
   @journal.record(events)
-  report.events("event", running.plan, events, first)
+  events
 }

@@ -1,5 +1,6 @@
 // A session that runs in real time. Its clock goes with it when it passes to another task, so no
 // time is lost or counted twice.
+import tasks
 import ./session { Session }
 
 pub type Simulator { pub session: Session = Session(), synced_at: MonotonicTime }
@@ -10,6 +11,17 @@ pub fn Simulator.new(now: MonotonicTime) -> Simulator { Simulator { synced_at: n
 pub fn Simulator.sync(edit self, now: MonotonicTime) {
   @session.pass_time(now - @synced_at)
   @synced_at = now
+}
+
+// Runs the head up to `now` without sending its events, and lets other tasks run meanwhile. Returns
+// false if the task was canceled first.
+pub fn Simulator.catch_up(edit self, now: MonotonicTime) -> Bool {
+  @sync(now)
+  while @session.run_batch() is not none {
+    if not tasks.yield_now() { return false }
+  }
+
+  true
 }
 
 // Returns none if the head is waiting for a command.

@@ -3,6 +3,9 @@ import net
 import tasks
 import server/listener
 import ./command
+import ./names { Client }
+import ./refusal { Refusal }
+import ./report
 import ./simulator { Simulator }
 
 const max_line_size = 1024
@@ -10,8 +13,9 @@ const max_line_size = 1024
 // At a high speed, events are gathered for this long rather than sent one at a time.
 const shortest_wait = 5ms
 
-// The listener's wait needs a Notify, but only input or time wakes a connection here.
-const never_woken = tasks.Notify.new()
+// A replaced connection gives up its head at once, unless it's stuck in a send. That gets this
+// long, so that a client which is still reading has whole lines and its goodbye.
+const time_to_finish_sending = 100ms
 
 pub const options: listener.Options = listener.Options {
   idle_timeout: 30m,  // A person may leave a panorama paused for a while.
@@ -22,30 +26,68 @@ pub const options: listener.Options = listener.Options {
   limits: tasks.Limits { cpu: :per_slice(10s), memory: 32 << 20 },
 }
 
-pub fn handle_connection(edit connection: listener.Connection) {
-  var simulator = Simulator(Clock.monotonic())
+// A newer connection has attached to this one's head.
+type Replaced {}
+
+pub fn handle_connection(edit connection: listener.Connection) fails listener.EndReason {
+  client = Client()
+  var head = Simulator(Clock.monotonic())
+  tasks.cancel_when(
+    () => converse(edit connection, client, edit head),
+    () => if client.wait_until_replaced(forever) { _ = tasks.sleep(time_to_finish_sending) },
+  ) catch ending {
+    is_replaced = client.is_replaced()
+    client.hand_over(head)
+
+    // A send that was aborted may have left half a line, which nothing can follow.
+    if ending is listener.EndReason(reason) and (reason is :aborted or not is_replaced) {
+      fail reason
+    }
+
+    return tasks.limit_waits(options.on_end_timeout, () => {
+      connection.send("bye replaced\n")
+      connection.flush()
+    })
+  }
+
+  client.hand_over(head)
+}
+
+fn converse(edit connection: listener.Connection, client: Client, edit head: Simulator) {
   loop {
-    line = wait_for_line(edit connection, simulator.next_step_at())
+    line = wait_for_line(edit connection, client, head.next_step_at())
 
     // A command acts at the moment it's read, so whatever was due by then happens first.
-    simulator.sync(Clock.monotonic())
-    send_events(edit connection, edit simulator)
+    head.sync(Clock.monotonic())
+    send_events(edit connection, client, edit head)
 
+    // Nothing waits between this test and the command, so no attach can come between them.
+    if client.is_replaced() { fail Replaced {} }
     if line is some(text) and not text.is_blank() {
-      if answer(edit connection, edit simulator, text) is :close { return }
+      if answer(edit connection, client, edit head, text) is :close { return }
     }
   }
 }
 
-// Returns none if the head's next step, or more of a line, comes before a whole line does.
-fn wait_for_line(edit connection: listener.Connection, next_step_at: MonotonicTime?) -> Text? {
+// Returns none if the head's next step, more of a line or a newer connection comes before a whole
+// line does.
+fn wait_for_line(
+  edit connection: listener.Connection,
+  client: Client,
+  next_step_at: MonotonicTime?,
+) -> Text? {
   connection.mark_idle()  // A shutdown doesn't wait for a connection that is between requests.
 
-  // Half a line waits here even if the head is at rest, as `read_line` would time it anew.
-  if not has_line(connection) and (next_step_at is not none or connection.buffered_size() > 0) {
+  // All waiting is done here, as `read_line` would miss an attach, and time half a line anew.
+  if not has_line(connection) {
     connection.flush()  // A slow client makes this take a while, so the clock is read after it.
-    wait = if next_step_at is some(due) { due - Clock.monotonic() } else { forever }
-    _ = connection.wait_for_more_input_or(never_woken, max(wait, shortest_wait), () => false)
+    wait = if next_step_at is some(due) { due - Clock.monotonic() } else { options.idle_timeout }
+    outcome = connection.wait_for_more_input_or(
+      client.news(),
+      max(wait, shortest_wait),
+      () => client.is_replaced(),
+    )
+    if outcome is :timed_out and next_step_at is none { fail listener.EndReason.idle }
     if not has_line(connection) { return none }
   }
 
@@ -59,8 +101,13 @@ fn has_line(connection: listener.Connection) -> Bool {
 
 type Next = carry_on | close
 
-fn answer(edit connection: listener.Connection, edit simulator: Simulator, line: Str) -> Next {
-  request = command.parse(line) catch error {
+fn answer(
+  edit connection: listener.Connection,
+  client: Client,
+  edit head: Simulator,
+  line: Str,
+) -> Next {
+  request = command.parse_request(line) catch error {
     match error {
       :bad_argument(reason) => {
         connection.send("error bad_argument {reason}\n")
@@ -74,17 +121,39 @@ fn answer(edit connection: listener.Connection, edit simulator: Simulator, line:
     }
   }
 
-  reply = simulator.session.run(request)
-  send_events(edit connection, edit simulator)
+  reply = run(client, edit head, request) catch Refusal(reason) { report.error(reason) }
+  send_events(edit connection, client, edit head)
   connection.send(reply)
-  if request is :quit { :close } else { :carry_on }
+  if request is :run(:quit) { :close } else { :carry_on }
 }
 
-fn send_events(edit connection: listener.Connection, edit simulator: Simulator) {
-  while simulator.session.next_events() is some(lines) {
-    connection.send(lines)
-    if not tasks.yield_now() { fail listener.EndReason.aborted }
+fn run(client: Client, edit head: Simulator, request: command.Request) -> Text {
+  match request {
+    :attach(name) => {
+      attachment = client.attach(name, edit head)
+      if attachment is :canceled or not head.catch_up(Clock.monotonic()) { give_up(client) }
+      is_new = if attachment is :named_own { "yes" } else { "no" }
+      "ok head={name} new={is_new} {head.session.progress()}\n"
+    }
+    :release => {
+      client.release()
+      "ok\n"
+    }
+    :run(order) => head.session.run(order)
   }
+}
+
+fn send_events(edit connection: listener.Connection, client: Client, edit head: Simulator) {
+  while head.session.next_events() is some(lines) {
+    connection.send(lines)
+    if not tasks.yield_now() or client.is_replaced() { give_up(client) }
+  }
+}
+
+// Ends the connection before its reply is complete, for an attach or a shutdown.
+fn give_up(client: Client) {
+  if client.is_replaced() { fail Replaced {} }
+  fail listener.EndReason.aborted
 }
 
 // The listener calls this whenever a connection ends, unless handle_connection returned normally.

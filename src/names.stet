@@ -1,0 +1,55 @@
+// How a task gets a named head from the server's roster, and gives it back.
+import tasks
+import ./command { Name }
+import ./refusal { Refusal }
+import ./roster { Roster }
+import ./simulator { Simulator }
+
+pub shared port Names = Roster {
+  new_client,
+  name_of,
+  holder,
+  is_replaced,
+  join,
+  collect,
+  park,
+  leave,
+}
+
+// A task that panics loses the head that it holds, and the cleanup then frees the name.
+pub unique type Client { number: Int } cleanup Names.leave(number)
+
+pub fn Client.new() -> Client { Client { number: Names.new_client() } }
+
+// This is woken whenever `is_replaced` may have changed.
+pub fn Client.news(self) -> tasks.Notify { roster.news_for(@number) }
+
+pub fn Client.is_replaced(self) -> Bool { Names.is_replaced(@number) }
+
+// Returns false if the time runs out first, or the task is canceled.
+pub fn Client.wait_until_replaced(self, timeout: Duration) -> Bool {
+  @news().wait_until(timeout, () => @is_replaced())
+}
+
+pub type Attachment = named_own | took_over | canceled
+
+// Gives `head` the name, or swaps it for the head that has the name once that's handed over.
+pub fn Client.attach(self, name: Name, edit head: Simulator) -> Attachment fails Refusal {
+  if not head.session.is_idle() { fail Refusal.wrong_state }
+  Names.join(@number, name)
+  if not @news().wait_until(() => Names.holder(name) == @number) { return :canceled }
+  head = Names.collect(@number) else return :named_own
+  :took_over
+}
+
+pub fn Client.release(self) fails Refusal {
+  if Names.name_of(@number) is none { fail Refusal.wrong_state }
+  Names.leave(@number)
+}
+
+// Leaves a named head for its next holder. An unnamed one ends here.
+pub fn Client.hand_over(self, take head: Simulator) {
+  if Names.name_of(@number) is none { return }
+  Names.park(@number, head)
+  Names.leave(@number)
+}

@@ -332,3 +332,116 @@ test "of clients that attach at once, each is answered and just one keeps the he
     expect_replaced("first")
   })
 }
+
+test "a named head shoots on at its speed, however its connection ends" with scenarios {
+  with_server(() => {
+    unbroken = send("reference", "speed 0\n{short_plan}start\nadvance 63\n")
+    ending = each("", "quit\n", "dance\n", "sta", "x".repeat(2000))
+    _ = send("a", "speed 10\nattach hall\n{short_plan}start\n{ending}")
+    close("a")
+    wait(3s)
+    expect send("b", "attach hall\n") == "ok head=hall new=no state=finished first=0 next=32\n"
+    expect events_in(send("b", "events 0\n")) == events_in(unbroken)
+  })
+}
+
+test "a paused head stays paused after its client is dropped as idle" with scenarios {
+  with_server(() => {
+    _ = send("a", "attach den\n{short_plan}start\npause\n")
+    wait(59m)
+    expect send("a", "").ends_with("seq=3\nbye idle\n")
+    expect send("b", "attach den\n") == "ok head=den new=no state=paused first=0 next=4\n"
+    expect send("b", "status\n").starts_with("ok state=paused time=3540.")
+  })
+}
+
+test "a head is forgotten after 30 minutes in a row alone, at rest or at work" with scenarios {
+  with_server(() => {
+    endless = "rig card_errors=100\nplan fov=120x140 overlap=10 exposures=600\nstart\n"
+    (commands, state) = each((short_plan, "ready"), (endless, "shooting"))
+    _ = send("a", "attach den\n{commands}")
+    close("a")
+    for alone in [29m, 29m, 30m - 1s] {
+      wait(alone)
+      expect send("b", "attach den\n").starts_with("ok head=den new=no state={state} ")
+      close("b")
+    }
+
+    wait(each(30m + 1s, 31m))
+    expect send("b", "attach den\n") == "ok head=den new=yes state=idle first=0 next=0\n"
+  })
+}
+
+test "a forgotten head frees its place, and a refused attach doesn't keep it" with scenarios {
+  with_server(() => {
+    for i in 1..=64 { _ = send("app-{i}", "attach h{i}\nquit\n") }
+    wait(29m)
+    expect send("a", "attach extra\n").starts_with("error too_many_heads ")
+    expect send("a", "{short_plan}attach h1\n").contains("error wrong_state ")
+    wait(2m)
+    for i in 1..=64 {
+      expect send("new-{i}", "attach n{i}\nquit\n").contains(" new=yes ")
+    }
+  })
+}
+
+test "a head that has a connection isn't forgotten" with scenarios {
+  with_server(() => {
+    _ = send("a", "attach den\n{short_plan}quit\n")
+    for line in ["attach den\n", "status\n", "status\n"] {
+      wait(20m)
+      _ = send("b", line)
+    }
+
+    expect send("c", "attach den\n") == "ok head=den new=no state=ready first=0 next=0\n"
+  })
+}
+
+test "a shutdown doesn't wait for named heads" with scenarios {
+  with_server(() => {
+    _ = send("a", "attach den\n{small_plan}start\nquit\n")
+    _ = send("b", "attach hall\n")
+    since = checkpoint()
+    send_sigterm()
+    expect since.exit_codes() == [0]
+    expect checkpoint().at - since.at < 1000
+    expect send("b", "") == "bye shutting_down\n"
+  })
+}
+
+type Tenths = Int where 0 <= it <= 30
+type Loss = unnoticed | closed | quit
+data Outage { loss: Loss, length: Tenths }
+type Outages = List<Outage> where it.size <= 6
+
+test "an app that keeps losing its link sees what one that kept it does" (
+  outages: Outages,
+  seed: Int,
+) with scenarios {
+  with_server(() => {
+    shoot = "rig bumps=20 card_errors=20 seed={seed}\n{small_plan}start\n"
+    unbroken = send("reference", "speed 0\n{shoot}advance 3600\n")
+
+    var seen = events_in(send("app-0", "speed 5\nattach den\n{shoot}"))
+    for i, outage in outages {
+      match outage.loss {
+        :unnoticed => {}
+        :closed => close("app-{i}")
+        :quit => _ = send("app-{i}", "quit\n")
+      }
+
+      wait(outage.length * 100ms)
+      lines = send("app-{i + 1}", "attach den\nevents {seen.size}\n")
+
+      // A live event that comes between the two replies is repeated in the second.
+      (caught_up, live) = lines.cut_text("ok next=")
+      seen += events_in(caught_up.lines().filter(line => line.starts_with("past ")).join("\n"))
+      seen += events_in(live else panic("events was refused"))
+    }
+
+    wait(12m)
+    last = "app-{outages.size}"
+    expect seen + events_in(send(last, "")) == events_in(unbroken)
+    expect send(last, "frames\n") == send("reference", "frames\n")
+  })
+}

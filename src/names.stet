@@ -1,9 +1,15 @@
-// How a task gets a named head from the server's roster, and gives it back.
+// How a task gets a named head from the server's roster, and gives it back. A head that has no
+// connection is held by a *keeper*, which is replaced just as a connection is.
 import tasks
 import ./command { Name }
 import ./refusal { Refusal }
 import ./roster { Roster }
 import ./simulator { Simulator }
+
+const max_time_alone = 30m
+
+// A keeper runs its head this often, so that an attach has little to catch up with.
+const keeper_interval = 1s
 
 pub shared port Names = Roster {
   new_client,
@@ -14,6 +20,7 @@ pub shared port Names = Roster {
   collect,
   park,
   leave,
+  adopt,
 }
 
 // A task that panics loses the head that it holds, and the cleanup then frees the name.
@@ -52,4 +59,27 @@ pub fn Client.hand_over(self, take head: Simulator) {
   if Names.name_of(@number) is none { return }
   Names.park(@number, head)
   Names.leave(@number)
+}
+
+// Starts a keeper for each head that's left alone, until it's canceled.
+pub fn keep_lone_heads(limits: tasks.Limits) {
+  tasks.workers(
+    max_tasks: tasks.unlimited,
+    limits: limits,
+    () => roster.head_left_alone.wait_for_item(() => Client { number: try Names.adopt() }),
+    keeper => keep(keeper),
+  )
+}
+
+// The head is forgotten unless it's wanted in time.
+fn keep(keeper: Client) {
+  var head = Names.collect(keeper.number) else panic("a head that's left alone is parked")
+  tasks.limit_waits(max_time_alone, () => {
+    while head.catch_up(Clock.monotonic()) and not tasks.is_canceled() {
+      wait = if head.next_step_at() is none { forever } else { keeper_interval }
+      if keeper.wait_until_replaced(wait) { break }
+    }
+  })
+
+  if keeper.is_replaced() { keeper.hand_over(head) }
 }

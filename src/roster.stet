@@ -7,6 +7,7 @@ import ./simulator { Simulator }
 
 const max_names = 64
 const line_changed = tasks.Notify.new()
+pub const head_left_alone = tasks.Notify.new()
 
 // A client is woken when it becomes a head's holder, and when another joins the line behind it.
 pub fn news_for(client: Int) -> tasks.Notify { line_changed.derive(client) }
@@ -44,6 +45,10 @@ pub fn Roster.is_replaced(self, client: Int) -> Bool {
 pub fn Roster.join(edit self, client: Int, name: Name) fails Refusal {
   if @names.has(client) { fail Refusal.wrong_state }
   if not @places.has(name) and @places.size >= max_names { fail Refusal.too_many_heads }
+  @line_up(client, name)
+}
+
+fn Roster.line_up(edit self, client: Int, name: Name) {
   @places.get_or_insert(name, Place {}).line.push(client)
   @names[client] = name
   @wake_holder(name)
@@ -71,8 +76,22 @@ pub fn Roster.leave(edit self, client: Int) {
   name = @names.swap_remove(client) else return
   edit place = @places.get(name) else panic("a client's name has a place")
   place.line.retain(other => other != client)
-  if place.line.is_empty() and place.parked is none { @places.swap_remove(name) }
-  @wake_holder(name)
+  if not place.line.is_empty() {
+    @wake_holder(name)
+  } else if place.parked is none {
+    @places.swap_remove(name)
+  } else {
+    head_left_alone.wake_all()
+  }
+}
+
+// Makes a new client the holder of a head that has none, if there's such a head.
+pub fn Roster.adopt(edit self) -> Int? {
+  lone_names = @places.keys().filter(name => @holder(name) is none)
+  name = try lone_names.first()
+  client = @new_client()
+  @line_up(client, name)
+  client
 }
 
 fn Roster.wake_holder(self, name: Name) {

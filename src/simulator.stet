@@ -18,7 +18,8 @@ pub fn Simulator.sync(edit self, now: MonotonicTime) {
 pub fn Simulator.catch_up(edit self, now: MonotonicTime) -> Bool {
   @sync(now)
   while @session.run_batch() is not none {
-    if not tasks.yield_now() { return false }
+    // With `yield_now`, 64 busy heads would each take a millisecond before a client was answered.
+    if tasks.sleep(0s) is not :woke { return false }
   }
 
   true

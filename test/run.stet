@@ -16,6 +16,8 @@ fn main() {
 
   shoot_the_largest_panorama(port)
   tasks.each_index(20, seed => shoot_in_real_time(port, seed))
+  take_over_from_a_stalled_client(port)
+  leave_busy_heads_alone(port)
 
   // On Windows, :term is a kill.
   stopped = exec.stop(server, :term, 10s)
@@ -52,15 +54,15 @@ fn check_frames(client: net.Conn, shots: Int) -> Int {
 }
 
 // This has all of the 20,000 shots that a plan may, and nearly all of the 50,000 frames.
+fn largest_plan() -> Text {
+  exposures = List.filled_by(100, i => "1/{i + 100}").join(",")
+  "rig slew=360 wobble=0 write_time=0.02 buffer=1000 card_errors=59\n"
+    + "plan fov=13x20 overlap=0 exposures={exposures}\n"
+}
+
 fn shoot_the_largest_panorama(port: net.Port) {
   client = net.connect("127.0.0.1", port)
-  exposures = List.filled_by(100, i => "1/{i + 100}").join(",")
-  _ = exchange(
-    client,
-    "speed 0\nrig slew=360 wobble=0 write_time=0.02 buffer=1000 card_errors=59\n"
-      + "plan fov=13x20 overlap=0 exposures={exposures}\nshots\n",
-    "ok shots=20000\n",
-  )
+  _ = exchange(client, "speed 0\n{largest_plan()}shots\n", "ok shots=20000\n")
 
   events = exchange(client, "start\nadvance 3600\n", "ok time=3600.000000\n")
   if not events.contains("state=finished") { panic("the panorama didn't finish") }
@@ -77,4 +79,38 @@ fn shoot_in_real_time(port: net.Port, seed: Int) {
   )
 
   _ = check_frames(client, 90)
+}
+
+// The first client asks for far more than its socket holds, and reads none of it.
+fn take_over_from_a_stalled_client(port: net.Port) {
+  stalled = net.connect("127.0.0.1", port)
+  _ = exchange(stalled, "speed 0\nattach den\n{largest_plan()}start\nadvance 3600\n", "ok time=")
+  stalled.add("frames\nframes\nframes\ncancel\n")
+  _ = tasks.sleep(300ms)
+
+  client = net.connect("127.0.0.1", port)
+  reply = tasks.limit_waits(10s, () => exchange(client, "attach den\n", "ok head=den new=no "))
+  if not reply.contains(" state=finished ") { panic("a replaced client's cancel was run") }
+
+  first = (reply.words().get(4) else panic("the reply is too short")).trim_prefix("first=")
+  past = exchange(client, "events {first}\n", "ok next=")
+  if past.lines().size != 10_001 { panic("10,000 events weren't kept") }
+  _ = exchange(client, "release\n", "ok\n")
+  _ = check_frames(client, 20_000)
+}
+
+// These heads can't settle, so they work without end at the highest speed.
+fn leave_busy_heads_alone(port: net.Port) {
+  shoot = "speed 1000\nrig damping=1 bumps=60\nplan fov=120x140 overlap=10 exposures=1\nstart\n"
+  for i in 0..64 {
+    client = net.connect("127.0.0.1", port)
+    client.add("attach h{i}\n{shoot}quit\n")
+    while client.next() is not none {}
+  }
+
+  _ = tasks.sleep(2s)
+  tasks.limit_waits(10s, () => tasks.each_index(64, i => {
+    reply = exchange(net.connect("127.0.0.1", port), "attach h{i}\n", "\n")
+    if not reply.starts_with("ok head=h{i} new=no state=shooting ") { panic("a head was lost") }
+  }))
 }

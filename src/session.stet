@@ -25,6 +25,14 @@ pub type Session {
   // Without a command, the panorama keeps its plan, its frames and any pause.
   claim every method except [run, try_to_run, planned_head] { carries_on(old @head, @head, none) }
 
+  // Events are only kept while there's a plan to write them with.
+  claim if @head is none { @journal.first() == @journal.next }
+
+  // Events only get their numbers as they're taken from the head, and no command starts them again.
+  claim every pub method except [next_events, run_batch] {
+    @journal.history == old @journal.history
+  }
+
 // Whether it's the same panorama, with no frame rejected and no pause ended unless that was asked.
 spec fn carries_on(before: Head?, after: Head?, request: Command?) -> Bool {
   was = before else return after is none
@@ -61,6 +69,28 @@ pub fn Session.run(edit self, request: Command) -> Text {
 
   // Only `rig` changes the rig for the next plan.
   claim if request is not :rig(_) { @rig == old @rig }
+
+  // Only an accepted `plan` or `cancel` discards events, and that discards them all.
+  claim if request is :plan(..) | :cancel and Session.try_to_run returned _ {
+    @journal.first() == @journal.next
+  } else {
+    identical(@journal, old @journal)
+  }
+
+  // `events` changes nothing. It writes every event that was asked for under its own number, and
+  // only refuses if one is gone or the number is still to come.
+  claim if request is :events(from) {
+    identical(self, old self)
+      and (Session.try_to_run returned _) == (@journal.first() <= from <= @journal.next)
+  }
+
+  claim if request is :events(from) and @journal.first() <= from < @journal.next {
+    report.events called
+  }
+
+  claim before report.events(_, _, events, first) {
+    request == :events(first) and events == (old @journal.history)[first..]
+  }
 
   // These commands reach the head, and are accepted whenever its state allows.
   claim if request is :start | :pause | :resume {
@@ -166,6 +196,13 @@ pub fn Session.time_to_next_step(self) -> Duration? {
 // Runs the head a batch closer to the session's clock, and returns the lines for what happened,
 // which may be empty. Returns none once the head has caught up and everything has been reported.
 pub fn Session.next_events(edit self) -> Text? {
+  // The lines are for just the events that enter the history, numbered by their places in it.
+  claim before report.events(_, _, events, first) {
+    first == old @journal.next and last Session.run_batch returned batch and batch == some(events)
+  }
+
+  claim if result is none { @journal.history == old @journal.history }
+
   first = @journal.next
   events = try @run_batch()
   report.events("event", (try @head).plan, events, first)
@@ -173,6 +210,11 @@ pub fn Session.next_events(edit self) -> Text? {
 
 // Does the work of `next_events` without writing the lines, for when no one is listening.
 pub fn Session.run_batch(edit self) -> List<Event>? {
+  claim @journal.history == old @journal.history + (result else [])
+  claim if old @head is not none {
+    last Head.take_events returned taken and taken == (result else [])
+  }
+
   edit running = @head else return none
   spec before = running
   var steps = 0

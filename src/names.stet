@@ -66,9 +66,14 @@ pub fn keep_lone_heads(limits: tasks.Limits) {
   tasks.workers(
     max_tasks: tasks.unlimited,
     limits: limits,
-    () => roster.head_left_alone.wait_for_item(() => Client { number: try Names.adopt() }),
+    () => roster.head_left_alone.wait_for_item(new_keeper),
     keeper => keep(keeper),
   )
+}
+
+fn new_keeper() -> Client? {
+  keeper = Client()
+  if Names.adopt(keeper.number) { keeper } else { none }
 }
 
 // The head is forgotten unless it's wanted in time.

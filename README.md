@@ -7,8 +7,9 @@ buffer, retakes the frames that were spoiled, and reports each frame's angles an
     stet build
     tmp/main --listen 127.0.0.1:9000
 
-Each connection gets a head of its own. There's no sign-in, and nothing is saved. This shoots a room
-with an upright 24 mm lens, at 50 times real speed, on a shaky floor:
+Each connection gets a head of its own, which ends with it unless it's given a name (see
+[Reconnecting](#reconnecting)). There's no sign-in, and nothing is saved. This shoots a room with an
+upright 24 mm lens, at 50 times real speed, on a shaky floor:
 
 ```python
 import socket
@@ -47,25 +48,30 @@ A *shot* is one exposure in one direction, and a *frame* is one try at a shot.
 | `bump DEGREES` | Jolts the tripod now, by up to 10 |
 | `speed FACTOR` | Runs the clock up to 1000 times faster than real time. 0 stops it, for repeatable tests |
 | `advance SECONDS` | Moves the clock forward at once, by up to an hour |
+| `attach NAME` | Names this connection's head, or swaps it for the head that has that name. The connection's head has to be unnamed and `idle` |
+| `release` | Frees the head's name. The connection keeps the head |
+| `events FROM` | Repeats each event numbered FROM or later, with `past` in place of `event`, and then sends `ok next=N` |
 | `help`, `quit` | Lists the commands, or closes the connection |
 
 The events look like this. There are also `event buffer_full` and `event bumped`.
 
-    event state time=0.000000 state=shooting
-    event moving time=0.000000 direction=0 yaw=0.000 pitch=-90.000
-    event settling time=1.513333 wobble=0.800
-    event shutter time=2.613333 frame=0 shot=0 direction=0 exposure=1/100
-    event frame time=2.623333 frame=0 status=saving shot=0 direction=0 exposure=1/100 yaw=0.006 pitch=-89.999 wobble=0.014 opened=2.613333
+    event state time=0.000000 state=shooting seq=0
+    event moving time=0.000000 direction=0 yaw=0.000 pitch=-90.000 seq=1
+    event settling time=1.513333 wobble=0.800 seq=2
+    event shutter time=2.613333 frame=0 shot=0 direction=0 exposure=1/100 seq=3
+    event frame time=2.623333 frame=0 status=saving shot=0 direction=0 exposure=1/100 yaw=0.006 pitch=-89.999 wobble=0.014 opened=2.613333 seq=4
 
+- **`seq`** numbers a head's events. It never starts again, even after `plan` or `cancel`.
 - **States** are `idle` (no plan), `ready`, `shooting`, `paused`, `finished` and `battery_empty`.
 - **A frame** is `blurred` if it was shaken, and otherwise `saving` until it turns out `good` or
   `lost`. A retake makes a good one `rejected`. Its angles are where the camera really pointed as
   the shutter opened, and `wobble` is the most that it shook while open.
 - **The head has settled** once its motors have stopped and it wobbles by 0.02° or less.
 - **Errors** are `bad_argument`, `no_plan`, `too_many_shots`, `wrong_state`, `no_such_frame`,
-  `frame_not_good`, `battery_empty` and `unknown_command`, which also closes the connection.
-- **When the server hangs up,** it sends `bye` and `idle`, `line_too_long`, `server_full` or
-  `shutting_down`.
+  `frame_not_good`, `battery_empty`, `too_many_heads`, `no_such_event`, `events_gone` and
+  `unknown_command`, which also closes the connection.
+- **When the server hangs up,** it sends `bye` and `idle`, `line_too_long`, `server_full`,
+  `replaced` or `shutting_down`.
 
 | `rig` setting | Default | Meaning |
 |-|-|-|
@@ -79,6 +85,52 @@ The events look like this. There are also `event buffer_full` and `event bumped`
 | `card_errors` | 0 | The percentage of writes that fail |
 | `battery` | 50000 | Frames that the camera can take in one panorama |
 | `seed` | 1 | The same seed, with the same commands at the same simulated times, gives the same frames |
+
+## Reconnecting
+A named head carries on at its speed however its connection ends, and a paused one stays paused.
+This app loses its link, and then catches up:
+
+```python
+import socket, time
+
+def connect(commands):
+    with socket.create_connection(("127.0.0.1", 9000)) as link:
+        link.sendall(commands.encode())
+        return link.makefile()
+
+seen = 0  # the number of the next event that the app needs
+
+def follow(lines, until):
+    global seen
+    for line in lines:
+        if line.startswith(("error", "bye")):
+            raise RuntimeError(line)
+        # A live event may come ahead of the past ones, which then include it.
+        if line.endswith(f" seq={seen}\n"):
+            seen += 1
+            print(line, end="")
+            if until in line:
+                return
+
+shoot = "speed 10\nplan fov=120x140 overlap=10 exposures=1/100\nstart\n"
+with connect("attach den\n" + shoot) as lines:
+    follow(lines, "status=good")
+time.sleep(0.5)  # The link is down, and the head shoots on.
+with connect(f"attach den\nevents {seen}\nrelease\n") as lines:
+    follow(lines, "state=finished")
+```
+
+The second `attach` gets a reply such as `ok head=den new=no state=shooting first=0 next=16`. Live
+events go on from `next`, and `first` is the oldest that `events` can repeat, or `next` if none is
+kept. Asking for less than `first` is `events_gone`, so use `status` and `frames` then. More than
+`next` is `no_such_event`. The example sends `release` so that it can be run again.
+
+- **Anyone who knows a name can take its head.** The newest `attach` wins. The old connection is
+  sent `bye replaced`, if it can be, and closed, and nothing more that it sent is run.
+- A name is 1 to 32 of `a-z`, `0-9` and `-`. At most 64 heads have names.
+- A named head is forgotten after 30 real minutes in a row with no connection, whatever its state.
+  Nothing survives a restart.
+- Every head keeps its latest 10,000 events. An accepted `plan` or `cancel` discards them.
 
 ## What's proved, and what's tested
 The proofs cover every plan, rig and order of commands. They begin once a line has been read as a
@@ -118,18 +170,35 @@ Proved of the head:
   it's ready, shooting and paused, and `retake` for a good frame exactly when the battery covers
   that and every shot that's still to come.
 
-Only tested: that a panorama does finish, that a plan is accepted if it fits in 20,000 shots and
-refused if not, that `rig` sets the settings that it names, the order of retakes, how much wobble a
-move sets off, how long moves, swings and writes take, how `speed` and `advance` move the clock, how
-often bumps and card errors come, reading commands, writing replies and events, and the connections.
-Two tests play the app, and check the rules from the lines alone under random rigs, pauses, bumps
-and retakes. test/run.stet runs the largest panorama through the built server.
+Proved of events and names:
+- The events that are taken from a head are numbered in order, with no gap and no repeat, and no
+  command starts the numbers again. The latest 10,000 are kept, until an accepted `plan` or `cancel`.
+- `events` changes nothing. It picks every event that was asked for, just as it was recorded, and
+  refuses exactly when one is gone or the number is above the next. Writing the lines is only tested.
+- The server's roster has at most 64 names, and only refuses an unnamed client when a new name
+  wouldn't fit. Only the first client in a name's line can collect its head or put one there. A
+  client that joins or leaves a line changes no other name, and one that's refused changes nothing.
+  That connections use the roster as they should is only tested.
+
+Only tested, of reconnecting: that it leaves the events and frames as they would have been, that a
+replaced connection stops and hands its head over, that `attach` needs an idle head, `release`, and
+the 30 minutes. One test drops the link at random, and compares the events with an unbroken run's.
+
+Also only tested: that a panorama does finish, that a plan is accepted if it fits in 20,000 shots
+and refused if not, that `rig` sets the settings that it names, the order of retakes, how much
+wobble a move sets off, how long moves, swings and writes take, how `speed` and `advance` move the
+clock, how often bumps and card errors come, reading commands, writing replies and events, and the
+connections. Two tests play the app, and check the rules from the lines alone under random rigs,
+pauses, bumps and retakes. test/run.stet runs the largest panorama through the built server, takes
+it over from a client that has stopped reading, and leaves 64 busy heads alone.
 
 Checked at run time: arithmetic, indexes, and that real time doesn't go back. A failure there would
-end just that connection.
+end just that head and its connection, and free its name.
 
 ## The code
 - **Planning:** optics (what a lens sees), layout (rows and directions) and plan (shots).
   src/proofs/ has the layout's lemmas.
 - **Simulation:** mount, camera, album (frames and their status), rig, and head, which runs them.
-- **Protocol:** command (reading), report (writing), session (one client) and talk (its socket).
+- **Protocol:** command (reading), report (writing), journal (numbered events), session (one head's
+  commands), simulator (a session in real time) and talk (a socket).
+- **Named heads:** roster (who holds each one) and names (attaching, and running those left alone).

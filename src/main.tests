@@ -208,6 +208,24 @@ test "clients that shoot at once each have a head of their own" with scenarios {
   })
 }
 
+fn serve_two_clients() -> u8 {
+  options = listener.Options { ..talk.options, max_connections: 2 }
+  given = cli.read<Options>("panohead") catch _ { return 2 }
+  serve(given.listen, options)
+  0
+}
+
+test "a full server gives the place of a client that never spoke to a new one" with scenarios {
+  scenarios.run(serve_two_clients, settings: ["--listen", "127.0.0.1:8090"], () => {
+    _ = send("named", "attach den\n")
+    _ = send("silent", "")
+    wait(10s)
+    expect send("new", "status\n") == "ok state=idle\n"
+    expect send("silent", "") == "bye server_full\n"
+    expect send("named", "release\n") == "ok\n"
+  })
+}
+
 const short_plan = "plan fov=120x140 overlap=10 exposures=1/100\n"
 
 // Returns the live and the repeated events among the lines, without their first words.

@@ -28,6 +28,8 @@ pub unique type Client { number: Int } cleanup Names.leave(number)
 
 pub fn Client.new() -> Client { Client { number: Names.new_client() } }
 
+pub fn Client.has_name(self) -> Bool { Names.name_of(@number) is not none }
+
 // This is woken whenever `is_replaced` may have changed.
 pub fn Client.news(self) -> tasks.Notify { roster.news_for(@number) }
 
@@ -50,13 +52,13 @@ pub fn Client.attach(self, name: Name, edit head: Simulator) -> Attachment fails
 }
 
 pub fn Client.release(self) fails Refusal {
-  if Names.name_of(@number) is none { fail Refusal.wrong_state }
+  if not @has_name() { fail Refusal.wrong_state }
   Names.leave(@number)
 }
 
 // Leaves a named head for its next holder. An unnamed one ends here.
 pub fn Client.hand_over(self, take head: Simulator) {
-  if Names.name_of(@number) is none { return }
+  if not @has_name() { return }
   Names.park(@number, head)
   Names.leave(@number)
 }

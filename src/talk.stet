@@ -78,8 +78,10 @@ fn wait_for_line(
 ) -> Text? {
   connection.mark_idle()  // A shutdown doesn't wait for a connection that is between requests.
 
-  // All waiting is done here, as `read_line` would miss an attach, and time half a line anew.
-  if not has_line(connection) {
+  // `read_line` would miss a step or an attach, and time half a line anew. It does any other
+  // waiting, since only that lets a full server drop a client that has never spoken.
+  needs_own_wait = next_step_at is not none or client.has_name() or connection.buffered_size() > 0
+  if needs_own_wait and not has_line(connection) {
     connection.flush()  // A slow client makes this take a while, so the clock is read after it.
     wait = if next_step_at is some(due) { due - Clock.monotonic() } else { options.idle_timeout }
     outcome = connection.wait_for_more_input_or(

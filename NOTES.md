@@ -15,13 +15,15 @@ None.
 7. Each frame is exposed for as long as its label says.
 8. A shooting head never stalls: something is always due to happen.
 9. A command that's refused changes nothing.
-10. `retake` never gives up a good frame if the battery then couldn't finish the panorama.
+10. `retake`, in either form, never gives up a good frame if the battery then couldn't finish the
+    panorama.
 11. Losing the link changes nothing about the panorama. The same commands at the same simulated
     times give the same events and frames, however often I reconnect.
 12. A head's events are numbered with no gap and no repeat. `events` gives me every one that I asked
     for, just as it happened, or refuses.
 13. At most one connection drives a head. Another client's commands never touch my head or my
     connection, except an accepted `attach` to my head's name.
+14. An accepted `retake direction=N` rejects all of that direction's good frames, and no other frame.
 
 ## Other rules that a user would notice
 - Overlap is a minimum share of the field of view as an angle, and not of the picture's pixels.
@@ -37,8 +39,9 @@ None.
 - `plan` is refused while a panorama is shooting or paused. Otherwise it replaces the last one.
 - The head doesn't give up on a shot. It waits as long as it takes to settle, and retakes until the
   battery is empty. After that, nothing more can be shot.
-- `retake` is refused with `battery_empty` unless there's charge for it and for every shot that's
-  still to come. Frames that are spoiled later can still use that charge up.
+- `retake` is refused with `battery_empty` unless there's charge for each frame that it would reject
+  and for every shot that's still to come. Its other errors come first. Frames that are spoiled
+  later can still use that charge up.
 - The clock stands still until `start`, so `advance` is refused before then. Random bumps come only
   while the head is shooting.
 - A frame's angles aren't wrapped, so a yaw of 0 may be reported as -0.012, and a pitch of 90 as
@@ -55,4 +58,6 @@ None.
   of its remaining events and its reply.
 - A replaced connection that's too far behind to take what's being sent within 0.1 s is reset, maybe
   in the middle of a line, and gets no `bye`. The new one's reply waits for that.
-- `events` takes a whole number of any length, so a huge one is `no_such_event`.
+- `events` and `retake direction=N` take a whole number of any length, so a huge one is
+  `no_such_event` or `no_such_direction`.
+- Every `bad_argument` from `retake` names both forms, even for a malformed frame number.

@@ -69,6 +69,16 @@ pub fn Album.next_needed(self, start: Size) -> Size? {
   @is_taken[..start].find(false)
 }
 
+// Returns the numbers of the good frames of the shots in `from..to`, in order.
+pub fn Album.good_frames(self, from: Int, to: Int) -> List<Size> {
+  var numbers = List<Size>()
+  for number, frame in @frames {
+    if frame.status is :good and from <= frame.capture.shot < to { numbers.push(number) }
+  }
+
+  numbers
+}
+
 pub spec fn Album.has_one_good_frame_per_shot(self) -> Bool {
   every shot in 0..@is_taken.size {
     @frames.count(frame => frame.capture.shot == shot and frame.status is :good) == 1

@@ -98,7 +98,9 @@ pub type Head {
   claim every method { @plan == old @plan and @rig == old @rig }
 
   // A good frame stays good until the client rejects it, and a spoiled one stays spoiled.
-  claim every method except [retake] { album.keeps_frames(old @album, @album) }
+  claim every method except [retake, retake_direction, retake_frames] {
+    album.keeps_frames(old @album, @album)
+  }
 
   // A shooting head always has something due. Its private methods leave that to `act`.
   claim every pub method {
@@ -216,12 +218,34 @@ pub fn Head.retake(edit self, number: Size) fails Refusal {
 
   if number >= @album.frames.size { fail Refusal.no_such_frame }
   if @album.frames[number].status is not :good { fail Refusal.frame_not_good }
-  if @album.frames.size + @frames_to_come() >= @rig.battery { fail Refusal.battery_empty }
+  @retake_frames([number])
+}
+
+// Rejects the good frame of each of a direction's shots, and returns how many that is.
+pub fn Head.retake_direction(edit self, direction: Int) -> Size fails Refusal {
+  if not (0 <= direction < @plan.directions.size) { fail Refusal.no_such_direction }
+
+  shots = @plan.exposures.size
+  numbers = @album.good_frames(direction * shots, (direction + 1) * shots)
+  if numbers.size < shots { fail Refusal.direction_not_done }
+
+  @retake_frames(numbers)
+  numbers.size
+}
+
+// Rejects all of those good frames or none, and only then lets the head act.
+fn Head.retake_frames(edit self, numbers: [Size]) fails Refusal {
+  if @album.frames.size + @frames_to_come() + numbers.size > @rig.battery {
+    fail Refusal.battery_empty
+  }
 
   was_finished = @state is :finished
   if was_finished { @state = :shooting }
-  @album.reject(number)
-  @note_frame(number)
+  for number in numbers {
+    @album.reject(number)
+    @note_frame(number)
+  }
+
   if was_finished { @announce_state() }
   @act()
 }

@@ -186,6 +186,55 @@ test "a retake leaves charge for the shots to come, and to replace a shaken open
   expect head.state == :finished
 }
 
+test "a direction's retake takes only its shots again, in the plan's order" {
+  direction = each(0..6)
+  var head = started(Rig {})
+  _ = head.run_for(1m)
+  head.retake(2 * direction)  // Its first shot now has the later frame.
+  _ = head.run_for(1m)
+  expect head.retake_direction(direction) == 2
+  expect head.good_shots() == every_shot.filter(shot => shot / 2 != direction)
+
+  _ = head.run_for(1m)
+  expect head.state == :finished
+  expect head.album.frames[13..].map(frame => frame.capture.shot)
+    == every_shot.filter(shot => shot / 2 == direction)
+}
+
+test "a direction can't be retaken while its last frame is open, saving or blurred" {
+  (bump, wait) = each((0, 0s), (0, 500ms), (300, 500ms))
+  var head = started(Rig { electronics: Electronics { write_time: 500ms } })
+  _ = head.run_for(3.2s)
+  head.bump(bump)
+  _ = head.run_for(wait)
+  expect head.good_shots() == [0]
+  expect head.retake_direction(0) fails :direction_not_done
+  expect head.good_shots() == [0]
+}
+
+test "a direction is kept whole unless the battery can replace all of it" {
+  (battery, is_accepted) = each((12, false), (13, false), (14, true))
+  var head = started(Rig { battery })
+  _ = head.run_for(each(5s, 1m))
+  if is_accepted {
+    expect head.retake_direction(0) == 2
+  } else {
+    expect head.retake_direction(0) fails :battery_empty
+    expect head.take_events().is_empty() and head.good_shots()[..2] == [0, 1]
+  }
+
+  _ = head.run_for(1m)
+  expect head.state == :finished
+}
+
+test "a direction's other errors come before the battery's" {
+  var head = started(Rig { battery: 3 })
+  _ = head.run_for(1m)
+  expect head.retake_direction(6) fails :no_such_direction
+  expect head.retake_direction(1) fails :direction_not_done
+  expect head.retake_direction(0) fails :battery_empty
+}
+
 test "each frame of a bracket is open for its own exposure" {
   times = [4s, 10ms, 10m, 1us]
   var head = Head(plan_with(times.map(time => Exposure { label: "any", time })), Rig {})

@@ -41,6 +41,7 @@ A *shot* is one exposure in one direction, and a *frame* is one try at a shot.
 | `start` | Starts shooting, and the panorama's clock |
 | `pause`, `resume` | A pause lets the current move or exposure end, and the buffer empty |
 | `retake FRAME` | Rejects a good frame, and takes its shot again. A finished panorama goes back to shooting |
+| `retake direction=N` | Does the same for all of a direction's good frames, in order of frame number, and sends `ok rejected=K`. Each of its shots has to have a good frame, and the battery has to cover them all |
 | `cancel` | Discards the panorama |
 | `status` | Gives the state, what the head is doing, and the counts of frames |
 | `frames` | Sends a `taken` line for each frame, with its angles and status |
@@ -68,8 +69,8 @@ The events look like this. There are also `event buffer_full` and `event bumped`
   the shutter opened, and `wobble` is the most that it shook while open.
 - **The head has settled** once its motors have stopped and it wobbles by 0.02° or less.
 - **Errors** are `bad_argument`, `no_plan`, `too_many_shots`, `wrong_state`, `no_such_frame`,
-  `frame_not_good`, `battery_empty`, `too_many_heads`, `no_such_event`, `events_gone` and
-  `unknown_command`, which also closes the connection.
+  `frame_not_good`, `no_such_direction`, `direction_not_done`, `battery_empty`, `too_many_heads`,
+  `no_such_event`, `events_gone` and `unknown_command`, which also closes the connection.
 - **When the server hangs up,** it sends `bye` and `idle`, `line_too_long`, `server_full`,
   `replaced` or `shutting_down`.
 

@@ -23,6 +23,7 @@ pub type Command =
   | pause
   | resume
   | retake(Size)
+  | retake_direction(Int)
   | cancel
   | status
   | frames
@@ -43,6 +44,7 @@ pub const help = """
   pause
   resume
   retake FRAME
+  retake direction=N
   cancel
   status
   frames
@@ -80,7 +82,8 @@ pub fn parse(line: Str) -> Command fails ParseError {
     "start" => without_arguments(:start, arguments)
     "pause" => without_arguments(:pause, arguments)
     "resume" => without_arguments(:resume, arguments)
-    "retake" => :retake(parse_frame(arguments) else fail bad("retake takes a frame's number"))
+    "retake" => parse_retake(arguments)
+      else fail bad("send retake FRAME or retake direction=N, with a whole number, 0 or more")
     "cancel" => without_arguments(:cancel, arguments)
     "status" => without_arguments(:status, arguments)
     "frames" => without_arguments(:frames, arguments)
@@ -139,16 +142,28 @@ fn only_argument(arguments: [Str]) -> Str? {
   if arguments.size == 1 { arguments[0] } else { none }
 }
 
-fn parse_frame(arguments: [Str]) -> Size? { Size.of(try (try only_argument(arguments)).to_int()) }
+fn parse_retake(arguments: [Str]) -> Command? {
+  text = try only_argument(arguments)
+  if text.strip_prefix("direction=") is some(number) {
+    :retake_direction(try parse_whole_number(number))
+  } else {
+    :retake(try Size.of(try text.to_int()))
+  }
+}
 
 fn parse_name(arguments: [Str]) -> Name? { Name.of(try only_argument(arguments)) }
 
-fn parse_event_number(arguments: [Str]) -> Int? {
-  text = try only_argument(arguments)
+fn parse_event_number(arguments: [Str]) -> Int? { parse_whole_number(try only_argument(arguments)) }
+
+fn parse_whole_number(text: Str) -> Int? {
   if text.to_int() is some(number) and number >= 0 { return number }
 
-  // A number that's too long for an Int is still well formed, and beyond every event.
-  if text.bytes.all(byte => byte.is_digit()) { Int.max_value() } else { none }
+  // A number that's too long for an Int is still well formed, and beyond every event or direction.
+  if not text.is_empty() and text.bytes.all(byte => byte.is_digit()) {
+    Int.max_value()
+  } else {
+    none
+  }
 }
 
 fn parse_bump(arguments: [Str]) -> Wobble? {

@@ -85,6 +85,26 @@ test "a number out of range is refused" {
   expect parse(line) fails :bad_argument(_)
 }
 
+test "a malformed retake is told both forms" {
+  arguments = each(
+    "",
+    "x",
+    "direction",
+    "direction=",
+    "direction=x",
+    "direction=-1",
+    "direction=-99999999999999999999",
+    "direction=1.5",
+    "direction= 1",
+    "direction=1 2",
+    "direction=1 direction=2",
+    "1 direction=2",
+  )
+  expect parse("retake {arguments}") fails :bad_argument(
+    "send retake FRAME or retake direction=N, with a whole number, 0 or more"
+  )
+}
+
 test "a time with too many decimals isn't just told to be in range" {
   expect parse("advance 0.30000000000000004") fails :bad_argument(
     "advance takes 0 to 3600 seconds, with up to 6 decimals"

@@ -39,6 +39,15 @@ test "a bad argument is refused, and an unknown command closes the connection" w
   })
 }
 
+test "help gives both forms of retake, and a malformed one is refused even with no plan"
+    with scenarios {
+  with_server(() => {
+    expect send("app", "help\n").contains("usage retake FRAME\nusage retake direction=N\n")
+    expect send("app", "retake direction=x\n").starts_with("error bad_argument ")
+    expect send("app", "retake direction=0\n").starts_with("error no_plan ")
+  })
+}
+
 test "a line that is too long closes the connection" with scenarios {
   with_server(() => {
     expect send("app", "x".repeat(2000)) == "bye line_too_long\n"

@@ -39,7 +39,8 @@ spec fn carries_on(before: Head?, after: Head?, request: Command?) -> Bool {
   after is some(now)
     and now.plan == was.plan
     and now.rig == was.rig
-    and (request is some(:retake(_)) or album.keeps_frames(was.album, now.album))
+    and (request is some(:retake(_) | :retake_direction(_))
+      or album.keeps_frames(was.album, now.album))
     and (request is some(:resume) or was.state is not :paused or head.is_held(was, now))
 }
 
@@ -135,6 +136,10 @@ fn Session.try_to_run(edit self, request: Command) -> Text fails Refusal {
     :pause => @planned_head().pause()
     :resume => @planned_head().resume()
     :retake(number) => @planned_head().retake(number)
+    :retake_direction(direction) => {
+      rejected = @planned_head().retake_direction(direction)
+      return "ok rejected={rejected}\n"
+    }
     :rig(settings) => {
       for setting in settings { @rig.apply(setting) }
       return report.settings(@rig)

@@ -191,6 +191,112 @@ test "the 10,001st event pushes out the first" {
   expect past.lines()[10_000..] == ["ok next=10001"]
 }
 
+// Six directions and 18 shots.
+const bracketed_plan = "plan fov=120x140 overlap=10 exposures=1/100,1/25,1/5"
+
+// Sends the command, and checks that it begins by rejecting those frames. Returns the other lines.
+fn Session.send_and_reject(edit self, line: Str, frames: [Int]) -> List<Text> {
+  first = @journal.next
+  reply = @send(line)
+  lines = reply.lines()
+  for at, frame in frames {
+    expect lines[at].starts_with("event frame ")
+    expect lines[at].contains(" frame={frame} status=rejected ")
+    expect lines[at].ends_with(" seq={first + at}")
+  }
+
+  lines[frames.size..].map(other => copy other)
+}
+
+test "a finished panorama retakes a direction, and can then retake it again" {
+  var session = Session()
+  for line in [bracketed_plan, "start", "advance 60"] { _ = session.send(line) }
+  expect session.send_and_reject("retake direction=2", [6, 7, 8]) == [
+    "event state time=60.000000 state=shooting seq=71",
+    "event moving time=60.000000 direction=2 yaw=90.000 pitch=0.000 seq=72",
+    "ok rejected=3",
+  ]
+  expect session.send("retake direction=2").starts_with("error direction_not_done ")
+  expect session.send("advance 60")
+    .ends_with("event state time=65.623333 state=finished seq=83\nok time=120.000000\n")
+  expect session.send("status").contains(" good=18 spoiled=3 ")
+
+  expect session.send_and_reject("retake direction=2", [18, 19, 20]) == [
+    "event state time=120.000000 state=shooting seq=87",
+    "event shutter time=120.000000 frame=21 shot=6 direction=2 exposure=1/100 seq=88",
+    "ok rejected=3",
+  ]
+}
+
+test "events repeats what a direction's retake caused" {
+  var session = Session()
+  for line in [bracketed_plan, "start", "advance 60", "retake direction=2", "advance 60"] {
+    _ = session.send(line)
+  }
+
+  events =
+    session.send("retake direction=2").trim_suffix("ok rejected=3\n").replace("event ", "past ")
+  expect session.send("events 84") == events + "ok next=89\n"
+}
+
+test "a direction can be retaken once its frames are saved, and waits for the end of the lap" {
+  var session = Session()
+  for line in [bracketed_plan, "start", "advance 5"] { _ = session.send(line) }
+  expect session.send("frames").contains("frame=2 status=saving ")
+  expect session.send("retake direction={each(0, 5)}")
+    == "error direction_not_done wait until all of that direction's shots have a good frame\n"
+
+  _ = session.send("advance 1")
+  expect session.send_and_reject("retake direction=0", [0, 1, 2]) == ["ok rejected=3"]
+  events = session.send("advance 60")
+  for shot in 0..3 {
+    expect events.contains(" frame={18 + shot} status=good shot={shot} ")
+  }
+
+  expect events.contains(" time=24.236666 state=finished ")
+}
+
+test "a direction's retake leaves a paused head paused" {
+  var session = Session()
+  for line in [bracketed_plan, "start", "advance 6", "pause"] { _ = session.send(line) }
+  expect session.send_and_reject("retake direction=0", [0, 1, 2]) == ["ok rejected=3"]
+  events = session.send("advance 60")
+  expect not events.contains("event moving ") and not events.contains("event shutter ")
+
+  _ = session.send("resume")
+  expect session.send("advance 60").contains(" time=81.923333 state=finished ")
+  expect session.send("status").contains(" good=18 spoiled=3 ")
+}
+
+test "a direction's frames are rejected in order of number, and not of shot" {
+  var session = Session()
+  for line in [bracketed_plan, "start", "advance 60"] { _ = session.send(line) }
+  expect session.send("retake 3").ends_with("\nok\n")
+  expect session.send("retake direction=1").starts_with("error direction_not_done ")
+  _ = session.send("advance 60")
+  expect session.send_and_reject("retake direction=1", [4, 5, 18]).last() == "ok rejected=3"
+
+  _ = session.send("advance 60")
+  status = session.send("status")
+  expect field(status, "state") == "finished" and status.contains(" good=18 spoiled=4 ")
+}
+
+test "a direction has to be planned and shot before it's retaken" {
+  var session = Session()
+  _ = session.send(bracketed_plan)
+  expect session.send("retake direction=0").starts_with("error direction_not_done ")
+  beyond = each("6", "9223372036854775807", "99999999999999999999")
+  expect session.send("retake direction={beyond}").starts_with("error no_such_direction ")
+  _ = session.send("cancel")
+  expect session.send("retake direction={each("0", beyond)}").starts_with("error no_plan ")
+}
+
+test "a direction with one exposure still gets a count in its reply" {
+  var session = Session()
+  for line in [short_plan, "start", "advance 60"] { _ = session.send(line) }
+  expect session.send_and_reject("retake direction=5", [5]).last() == "ok rejected=1"
+}
+
 // Plays the app. It knows only the lines that it's sent, and checks the rules against each one.
 type Watcher {
   buffer_size: Int,

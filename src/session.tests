@@ -416,6 +416,21 @@ fn Watcher.compare(self, status: Str, frames: Str) {
   )
 }
 
+// Works out what retaking a direction should do, from what the app had been sent before it.
+fn Watcher.check_retake(self, direction: Str, rejected: [Text], reply: Str) {
+  good =
+    @frames.filter((_, frame) => frame.0.starts_with("{direction} ") and frame.1 == "good").keys()
+  is_blurring = @count("open") == 1 and @was_shaken
+  wasted = @count("blurred") + @count("lost") + @count("rejected") + if is_blurring { 1 } else { 0 }
+  if good.size < 3 {
+    expect reply.starts_with("error direction_not_done ")
+  } else if @planned.size + wasted + 3 > @battery {
+    expect reply.starts_with("error battery_empty ")
+  } else {
+    expect rejected == good and reply.ends_with("\nok rejected=3\n")
+  }
+}
+
 // Shoots a panorama with those steps along the way, and then leaves it time to end.
 fn Watcher.play(edit self, settings: Str, steps: [Step]) {
   var session = Session()
@@ -425,11 +440,14 @@ fn Watcher.play(edit self, settings: Str, steps: [Step]) {
   script: List<Text> = ["shots", "start"]
   for request in script + steps.map(step => step.line()) + ["resume", "advance 3600"] {
     lines = session.send(request)
-    for line in lines.lines() { @see(line) }
-    for line in lines.lines().filter(each_line => each_line.contains("status=rejected")) {
-      expect request == "retake {field(line, "frame")}"
+    rejected = lines.lines().filter(line => line.contains("status=rejected"))
+    if request.strip_prefix("retake direction=") is some(direction) {
+      @check_retake(direction, rejected.map(line => field(line, "frame")), lines)
+    } else {
+      for line in rejected { expect request == "retake {field(line, "frame")}" }
     }
 
+    for line in lines.lines() { @see(line) }
     (status, frames) = (session.send("status"), session.send("frames"))
     @compare(status, frames)
     if lines.contains("error ") { expect lines.lines().size == 1 and status + frames == before }
@@ -442,7 +460,7 @@ fn Watcher.play(edit self, settings: Str, steps: [Step]) {
 }
 
 type Few = Int where 0 <= it <= 20
-type Step = wait(Few) | pause | resume | bump(Few) | retake(Few)
+type Step = wait(Few) | pause | resume | bump(Few) | retake(Few) | retake_direction(Few)
 
 fn Step.line(self) -> Text {
   match self {
@@ -451,6 +469,7 @@ fn Step.line(self) -> Text {
     :resume => "resume"
     :bump(n) => "bump {(F64(n * n) * 0.005).to_fixed(3)}"
     :retake(n) => "retake {n}"
+    :retake_direction(n) => "retake direction={n % 6}"
   }
 }
 

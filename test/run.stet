@@ -66,6 +66,9 @@ fn shoot_the_largest_panorama(port: net.Port) {
 
   events = exchange(client, "start\nadvance 3600\n", "ok time=3600.000000\n")
   if not events.contains("state=finished") { panic("the panorama didn't finish") }
+
+  _ = exchange(client, "retake direction=100\n", "ok rejected=100\n")
+  _ = exchange(client, "advance 60\n", "ok time=")
   if check_frames(client, 20_000) < 48_000 { panic("too few frames were spoiled") }
 }
 

@@ -156,8 +156,10 @@ Proved of the frames:
 - A finished panorama has exactly one good frame for each planned direction and exposure.
 - The shutter only opens for a shot whose earlier frames were all spoiled. A frame is blurred if,
   and only if, it shook by more than 0.02°, and none is lost while `card_errors` is 0.
-- While a panorama lasts, a good frame stays good until `retake` names it, and a spoiled one stays
-  spoiled. The buffer holds exactly the frames that are being saved.
+- While a panorama lasts, a good frame stays good until `retake` names it or its direction, and a
+  spoiled one stays spoiled. The buffer holds exactly the frames that are being saved.
+- An accepted `retake direction=N` rejects all of that direction's good frames, changes no other
+  frame, and leaves none of the old set in the buffer. Its events and their order are only tested.
 - The frames, with the open one, stay within the battery, and the head only gives up when that's
   used up.
 
@@ -169,7 +171,9 @@ Proved of the head:
 - Wobble dies down no faster than `damping` says, apart from rounding, and not during a move.
 - A refused command changes nothing. The head accepts `start`, `pause` and `resume` exactly when
   it's ready, shooting and paused, and `retake` for a good frame exactly when the battery covers
-  that and every shot that's still to come.
+  that and every shot that's still to come. It accepts `retake direction=N` exactly when the plan
+  has that direction, each of its shots has a good frame, and the battery covers all of those and
+  every shot that's still to come.
 
 Proved of events and names:
 - The events that are taken from a head are numbered in order, with no gap and no repeat, and no
@@ -190,8 +194,9 @@ and refused if not, that `rig` sets the settings that it names, the order of ret
 wobble a move sets off, how long moves, swings and writes take, how `speed` and `advance` move the
 clock, how often bumps and card errors come, reading commands, writing replies and events, and the
 connections. Two tests play the app, and check the rules from the lines alone under random rigs,
-pauses, bumps and retakes. test/run.stet runs the largest panorama through the built server, takes
-it over from a client that has stopped reading, and leaves 64 busy heads alone.
+pauses, bumps and retakes. test/run.stet runs the largest panorama through the built server, retakes
+one of its directions, takes it over from a client that has stopped reading, and leaves 64 busy
+heads alone.
 
 Checked at run time: arithmetic, indexes, and that real time doesn't go back. A failure there would
 end just that head and its connection, and free its name.

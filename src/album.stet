@@ -55,6 +55,14 @@ pub spec fn rejects_only(before: Album, after: Album, number: Int) -> Bool {
     and after.frames == before.frames.with_item_at(number, Frame { ..was, status: :rejected })
 }
 
+// Whether those frames have been rejected, and no other has changed.
+pub spec fn rejects_each(before: Album, after: Album, numbers: [Size]) -> Bool {
+  after.frames.size == before.frames.size and every number, was in before.frames {
+    after.frames[number]
+      == if numbers.has(number) { Frame { ..was, status: :rejected } } else { was }
+  }
+}
+
 pub fn Album.new(shot_count: Size) -> Album { Album { is_taken: List.filled(shot_count, false) } }
 
 // Returns the first shot from `start` on that needs a frame, going around to the beginning.
@@ -71,12 +79,74 @@ pub fn Album.next_needed(self, start: Size) -> Size? {
 
 // Returns the numbers of the good frames of the shots in `from..to`, in order.
 pub fn Album.good_frames(self, from: Int, to: Int) -> List<Size> {
+  claim @are_good_and_in_order(result)
+  claim every number, frame in @frames { result.has(number) == frame.is_good_for(from, to) }
+  claim result.size == @frames.count(frame => frame.is_good_for(from, to))
+
   var numbers = List<Size>()
   for number, frame in @frames {
     if frame.status is :good and from <= frame.capture.shot < to { numbers.push(number) }
   }
 
   numbers
+}
+
+spec fn Frame.is_good_for(self, from: Int, to: Int) -> Bool {
+  @status is :good and from <= @capture.shot < to
+}
+
+pub spec fn Album.are_good_and_in_order(self, numbers: [Size]) -> Bool {
+  every j, number in numbers {
+    number < @frames.size
+      and @frames[number].status is :good
+      and every i in 0..j { numbers[i] < number }
+  }
+}
+
+pub spec fn Album.has_good_frame(self, shot: Int) -> Bool {
+  @frames.any(frame => frame.capture.shot == shot and frame.status is :good)
+}
+
+// No shot has two good frames, so counting them tells whether each shot has one.
+pub proof fn count_good_frames(album: Album, from: Int, to: Int) {
+  require 0 <= from <= to <= album.is_taken.size
+  decreases to - from
+
+  claim album.frames.count(frame => frame.is_good_for(from, to)) <= to - from
+  claim (album.frames.count(frame => frame.is_good_for(from, to)) == to - from)
+    == every shot in from..to { album.has_good_frame(shot) }
+
+  if from < to {
+    count_good_frames(album, from, to - 1)
+    count_one_more_shot(album.frames, from, to - 1)
+    count_range(album.frames, frame => frame.capture.shot == to - 1 and frame.status is :good)
+  }
+}
+
+proof fn count_one_more_shot(frames: [Frame], from: Int, shot: Int) {
+  require from <= shot
+  decreases frames.size
+
+  spec good = frames.count(frame => frame.capture.shot == shot and frame.status is :good)
+  claim good <= frames.count(frame => frame.capture.shot == shot and not frame.status.is_spoiled)
+  claim frames.count(frame => frame.is_good_for(from, shot + 1))
+    == frames.count(frame => frame.is_good_for(from, shot)) + good
+
+  if not frames.is_empty() { count_one_more_shot(frames[..frames.size - 1], from, shot) }
+}
+
+// A shot that has a good frame has no other in the buffer.
+pub proof fn saving_is_not_good(album: Album, number: Size) {
+  require number < album.frames.size and album.frames[number].status is :saving
+
+  claim not album.has_good_frame(album.frames[number].capture.shot)
+
+  saving = album.frames[number]
+  shot = saving.capture.shot
+  others = album.frames.with_item_at(number, Frame { ..saving, status: :lost })
+  prove others.count(frame => frame.capture.shot == shot and not frame.status.is_spoiled) == 0
+  count_range(others, frame => frame.capture.shot == shot and not frame.status.is_spoiled)
+  prove every at, frame in album.frames { at == number or frame == others[at] }
 }
 
 pub spec fn Album.has_one_good_frame_per_shot(self) -> Bool {

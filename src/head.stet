@@ -223,11 +223,34 @@ pub fn Head.retake(edit self, number: Size) fails Refusal {
 
 // Rejects the good frame of each of a direction's shots, and returns how many that is.
 pub fn Head.retake_direction(edit self, direction: Int) -> Size fails Refusal {
+  claim succeeds == (old self).can_retake_direction(direction)
+  claim if succeeds { rejects_direction(old self, self, direction) }
+  claim if succeeds { result == @plan.exposures.size and @has_charge_to_finish(0) }
+
+  // No frame of the spoiled set is left to be merged with the new ones, even from the buffer.
+  claim if succeeds {
+    every frame in @album.frames {
+      if @plan.direction_number(frame.capture.shot) == direction { frame.status.is_spoiled }
+    }
+  }
+
   if not (0 <= direction < @plan.directions.size) { fail Refusal.no_such_direction }
 
   shots = @plan.exposures.size
   numbers = @album.good_frames(direction * shots, (direction + 1) * shots)
+  proof album.count_good_frames(@album, direction * shots, (direction + 1) * shots)
   if numbers.size < shots { fail Refusal.direction_not_done }
+
+  prove every shot in 0..@plan.shot_count() {
+    (@plan.direction_number(shot) == direction)
+      == (direction * shots <= shot < (direction + 1) * shots)
+  }
+
+  prove every number, frame in @album.frames {
+    if frame.status is :saving { not @album.has_good_frame(frame.capture.shot) }
+  } by {
+    album.saving_is_not_good(@album, number)
+  }
 
   @retake_frames(numbers)
   numbers.size
@@ -235,13 +258,28 @@ pub fn Head.retake_direction(edit self, direction: Int) -> Size fails Refusal {
 
 // Rejects all of those good frames or none, and only then lets the head act.
 fn Head.retake_frames(edit self, numbers: [Size]) fails Refusal {
+  proved require not numbers.is_empty() and @album.are_good_and_in_order(numbers)
+  claim succeeds == (old self).has_charge_to_finish(numbers.size)
+  claim if succeeds { not @is_stalled() } else { identical(self, old self) }
+  claim if succeeds {
+    album.rejects_each(old @album, @album, numbers) and @has_charge_to_finish(0)
+  }
+
   if @album.frames.size + @frames_to_come() + numbers.size > @rig.battery {
     fail Refusal.battery_empty
   }
 
   was_finished = @state is :finished
   if was_finished { @state = :shooting }
-  for number in numbers {
+  for at, number in numbers {
+    invariant album.rejects_each(old @album, @album, numbers[..at])
+    invariant @album.is_taken.count(is_taken => not is_taken)
+      == (old @album).is_taken.count(is_taken => not is_taken) + at
+    invariant @album.is_taken.size == (old @album).is_taken.size
+    invariant every shot, is_taken in @album.is_taken {
+      if is_taken { (old @album).is_taken[shot] }
+    }
+
     @album.reject(number)
     @note_frame(number)
   }
@@ -253,6 +291,27 @@ fn Head.retake_frames(edit self, numbers: [Size]) fails Refusal {
 // Any good frame can be retaken, if there's charge to spare for it.
 pub spec fn Head.can_retake(self, number: Size) -> Bool {
   number < @album.frames.size and @album.frames[number].status is :good and @has_charge_to_finish(1)
+}
+
+// A direction can be retaken once each of its shots has a good frame, if there's charge to spare
+// for them all.
+pub spec fn Head.can_retake_direction(self, direction: Int) -> Bool {
+  0 <= direction < @plan.directions.size
+    and @has_charge_to_finish(@plan.exposures.size)
+    and every shot in 0..@plan.shot_count() {
+      if @plan.direction_number(shot) == direction { @album.has_good_frame(shot) }
+    }
+}
+
+// Whether all of that direction's good frames have been rejected, and no other frame has changed.
+pub spec fn rejects_direction(before: Head, after: Head, direction: Int) -> Bool {
+  after.album.frames.size == before.album.frames.size and every number, was in before.album.frames {
+    if was.status is :good and before.plan.direction_number(was.capture.shot) == direction {
+      after.album.frames[number] == Frame { ..was, status: :rejected }
+    } else {
+      after.album.frames[number] == was
+    }
+  }
 }
 
 // Whether the battery covers every shot that's still to come, with `spare` frames left over.

@@ -60,6 +60,10 @@ pub fn Session.run(edit self, request: Command) -> Text {
       and album.rejects_only(was.album, now.album, number)
   }
 
+  claim if request is :retake_direction(direction) and Session.try_to_run returned _ {
+    old @head is some(was) and @head is some(now) and head.rejects_direction(was, now, direction)
+  }
+
   // The head shoots with the lens, overlap, exposures and rig that the client asked for.
   claim if request is :plan(framing, exposures) and Session.try_to_run returned _ {
     @head is some(made)
@@ -111,6 +115,11 @@ pub fn Session.run(edit self, request: Command) -> Text {
 
   claim if request is :retake(number) {
     (Session.try_to_run returned _) == (old @head is some(was) and was.can_retake(number))
+  }
+
+  claim if request is :retake_direction(direction) {
+    (Session.try_to_run returned _)
+      == (old @head is some(was) and was.can_retake_direction(direction))
   }
 
   claim if request is :bump(size) and @head is some(now) { now.mount.wobble >= size }

@@ -119,7 +119,6 @@ pub proof fn count_good_frames(album: Album, from: Int, to: Int) {
   if from < to {
     count_good_frames(album, from, to - 1)
     count_one_more_shot(album.frames, from, to - 1)
-    count_range(album.frames, frame => frame.capture.shot == to - 1 and frame.status is :good)
   }
 }
 

@@ -241,11 +241,6 @@ pub fn Head.retake_direction(edit self, direction: Int) -> Size fails Refusal {
   proof album.count_good_frames(@album, direction * shots, (direction + 1) * shots)
   if numbers.size < shots { fail Refusal.direction_not_done }
 
-  prove every shot in 0..@plan.shot_count() {
-    (@plan.direction_number(shot) == direction)
-      == (direction * shots <= shot < (direction + 1) * shots)
-  }
-
   prove every number, frame in @album.frames {
     if frame.status is :saving { not @album.has_good_frame(frame.capture.shot) }
   } by {

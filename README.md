@@ -205,6 +205,7 @@ end just that head and its connection, and free its name.
 - **Planning:** optics (what a lens sees), layout (rows and directions) and plan (shots).
   src/proofs/ has the layout's lemmas.
 - **Simulation:** mount, camera, album (frames and their status), rig, and head, which runs them.
+  src/proofs/ has the album's lemmas.
 - **Protocol:** command (reading), report (writing), journal (numbered events), session (one head's
   commands), simulator (a session in real time) and talk (a socket).
 - **Named heads:** roster (who holds each one) and names (attaching, and running those left alone).

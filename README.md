@@ -142,11 +142,13 @@ Proved of the plan:
   last left it. It keeps them until the next `plan` or `cancel`. Its directions are exactly those of
   its rows, with no repeats.
 - Neighboring rows overlap by at least the requested share of the frame's height, even if each is
-  0.02° off. That goes for the floor's and the ceiling's frames from every side. Where one of those
-  is narrower than that share, the next row spans all of it.
-- Within a row, frames are spaced closely enough for how far each one reaches, and every point of
-  the room is within some frame's reach. Working out that reach takes trigonometry, which is only
-  tested, against separate geometry. The overlap within a row, and that no hole is left, rest on it.
+  0.02° off. That's taken at the middles of the frames' edges, so staggered frames from a very tall
+  lens can share less. It goes for the floor's and the ceiling's frames from every side. Where one of
+  those is narrower than that share, the next row spans all of it.
+- The frames leave no hole in the room, given how far to each side a frame sees. Working that out
+  takes trigonometry, which is only tested. **How much neighbors in the same row overlap isn't
+  proved.** The tests only check that their centers are close enough, and near the floor and the
+  ceiling, frames that are wider than they're tall can share less than was asked (see REVIEWS.md).
 - The rows run from straight down to straight up, and none has more directions than its neighbor
   nearer the horizon. It may have just as many.
 
@@ -159,7 +161,7 @@ Proved of the frames:
 - While a panorama lasts, a good frame stays good until `retake` names it or its direction, and a
   spoiled one stays spoiled. The buffer holds exactly the frames that are being saved.
 - An accepted `retake direction=N` rejects all of that direction's good frames, changes no other
-  frame, and leaves none of the old set in the buffer. Its events and their order are only tested.
+  frame, and leaves none of the old set in the buffer.
 - The frames, with the open one, stay within the battery, and the head only gives up when that's
   used up.
 
@@ -168,22 +170,25 @@ Proved of the head:
 - A shooting head always has a move, a swing of its wobble, an exposure or a write due, and its
   clock never passes one. That doesn't prove that it finishes.
 - A bump that unsettles a stopped head knocks both axes, by its size or to the end of the slack.
-- Wobble dies down no faster than `damping` says, apart from rounding, and not during a move.
-- A refused command changes nothing. The head accepts `start`, `pause` and `resume` exactly when
-  it's ready, shooting and paused, and `retake` for a good frame exactly when the battery covers
-  that and every shot that's still to come. It accepts `retake direction=N` exactly when the plan
-  has that direction, each of its shots has a good frame, and the battery covers all of those and
-  every shot that's still to come.
+- Wobble dies down in steps, one at the end of each 0.1 s swing and none during a move. No step takes
+  more than `damping` says, apart from rounding. A bump late in a swing loses that share almost at
+  once.
+- A refused command changes nothing. For `attach` and `release`, see below.
+- The head accepts `start`, `pause` and `resume` exactly when it's ready, shooting and paused.
+- It accepts `retake FRAME` for a good frame, and `retake direction=N` for a planned direction whose
+  shots each have a good frame, provided that the battery covers those retakes and every shot that's
+  still to come. It refuses any other retake.
 
 Proved of events and names:
-- The events that are taken from a head are numbered in order, with no gap and no repeat, and no
-  command starts the numbers again. The latest 10,000 are kept, until an accepted `plan` or `cancel`.
+- A head's events are numbered in order, with no gap and no repeat, and no command starts the numbers
+  again. The latest 10,000 are kept, until an accepted `plan` or `cancel`. That everything which
+  happens gets its event, in the right order, is only tested.
 - `events` changes nothing. It picks every event that was asked for, just as it was recorded, and
   refuses exactly when one is gone or the number is above the next. Writing the lines is only tested.
-- The server's roster has at most 64 names, and only refuses an unnamed client when a new name
-  wouldn't fit. Only the first client in a name's line can collect its head or put one there. A
-  client that joins or leaves a line changes no other name, and one that's refused changes nothing.
-  That connections use the roster as they should is only tested.
+- At most 64 heads have names. Connections that attach to a name queue for it, and only the first in
+  the queue can take its head or hand one back. An unnamed connection is only kept out of a queue
+  when a new name wouldn't fit, and that changes nothing. Joining or leaving a queue changes no other
+  name. That `attach` and `release` use the queues as they should is only tested.
 
 Only tested, of reconnecting: that it leaves the events and frames as they would have been, that a
 replaced connection stops and hands its head over, that `attach` needs an idle head, `release`, and
@@ -192,11 +197,11 @@ the 30 minutes. One test drops the link at random, and compares the events with 
 Also only tested: that a panorama does finish, that a plan is accepted if it fits in 20,000 shots
 and refused if not, that `rig` sets the settings that it names, the order of retakes, how much
 wobble a move sets off, how long moves, swings and writes take, how `speed` and `advance` move the
-clock, how often bumps and card errors come, reading commands, writing replies and events, and the
-connections. Two tests play the app, and check the rules from the lines alone under random rigs,
-pauses, bumps and retakes. test/run.stet runs the largest panorama through the built server, retakes
-one of its directions, takes it over from a client that has stopped reading, and leaves 64 busy
-heads alone.
+clock, how often bumps and card errors come, which error a refusal gives, reading commands, writing
+replies and events, and the connections. Two tests play the app, and check the rules from the lines
+alone under random rigs, pauses, bumps and retakes. test/run.stet runs the largest panorama through
+the built server, retakes one of its directions, takes it over from a client that has stopped
+reading, and leaves 64 busy heads alone.
 
 Checked at run time: arithmetic, indexes, and that real time doesn't go back. A failure there would
 end just that head and its connection, and free its name.

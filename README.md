@@ -143,8 +143,8 @@ Proved of the plan:
   its rows, with no repeats.
 - Neighboring rows overlap by at least the requested share of the frame's height, even if each is
   0.02° off. That's taken at the middles of the frames' edges, so staggered frames from a very tall
-  lens can share less. It goes for the floor's and the ceiling's frames from every side. Where one of
-  those is narrower than that share, the next row spans all of it.
+  lens can share less. The floor's and the ceiling's frames are overlapped that much from every side.
+  Where one of those is narrower than that share, the next row spans all of it.
 - The frames leave no hole in the room, given how far to each side a frame sees. Working that out
   takes trigonometry, which is only tested. **How much neighbors in the same row overlap isn't
   proved.** The tests only check that their centers are close enough, and near the floor and the
@@ -170,10 +170,9 @@ Proved of the head:
 - A shooting head always has a move, a swing of its wobble, an exposure or a write due, and its
   clock never passes one. That doesn't prove that it finishes.
 - A bump that unsettles a stopped head knocks both axes, by its size or to the end of the slack.
-- Wobble dies down in steps, one at the end of each 0.1 s swing and none during a move. No step takes
-  more than `damping` says, apart from rounding. A bump late in a swing loses that share almost at
-  once.
-- A refused command changes nothing. For `attach` and `release`, see below.
+- Wobble dies down in steps, one at the end of each swing and none during a move. No step takes more
+  than `damping` says, apart from rounding. A bump late in a swing loses that share almost at once.
+- A refused command changes nothing. For `attach` and `release`, that's only tested.
 - The head accepts `start`, `pause` and `resume` exactly when it's ready, shooting and paused.
 - It accepts `retake FRAME` for a good frame, and `retake direction=N` for a planned direction whose
   shots each have a good frame, provided that the battery covers those retakes and every shot that's

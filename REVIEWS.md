@@ -61,3 +61,61 @@ These aren't counted as bugs, but could hurt a user.
   repeatedly. No timed command took much over 0.1 s.
 - **Geometry:** 226 plans, from 26 lenses and overlaps of 0 to 75, were measured with separate vector
   code for holes and for overlap within and between rows. That found the bug above.
+
+## 2027-01-07, a second review, of bb2e08f
+No new bug was found. This looked where the review above didn't, again by talking to the built
+server.
+
+The bug above is still there, and reaches further than its table shows. A 3:2 lens has it at a high
+overlap: `fov=114x81 overlap=87` shares 79% of the width. A very wide shape has it at a low one:
+`fov=130x30 overlap=30` shares 22%.
+
+### For the owner to decide
+These aren't counted as bugs, but could hurt a user. BIG is
+`plan fov=5x5 overlap=30 exposures=1/100,1/50,1/25,1/10`, which takes 15 s at `speed 1000`.
+- **An app that's far behind in reading can't pause in time.** Send `speed 1000`, BIG and `start`,
+  read 1,000 lines a second, and send `pause` after 12 s. The head takes about 2,900 more frames and
+  finishes, and `pause` is then `wrong_state`. An app that keeps up is paused at once.
+- **An app that stops reading is reset long before 30 minutes,** as one at a breakpoint might be. It
+  sent `speed 1000`, `plan fov=1.55x1.55 overlap=0 exposures=0.001` and `start`, and read nothing for
+  140 s. It got no `bye`, and its unnamed head was lost. So was one that read 10 lines a second of
+  BIG. A named head survived. This is the server library's limit of a minute on a blocked send, which
+  neither README.md nor NOTES.md gives.
+- **An upright lens can share less than was asked with the floor's and the ceiling's frames.** The
+  worst frame of the next row shares 67% of its height for `fov=46x74 overlap=75`, and 23% for
+  `fov=30x130 overlap=50`. README.md allows this, since the pole's frame is too narrow to share more,
+  but NOTES.md has no such exception to rule 1.
+- **With random bumps, one long exposure can cost the whole room.** Send `speed 0`, `rig bumps=10`,
+  `plan fov=53x74 overlap=25 exposures=1/4,2,15`, `start`, and `advance 3600` 212 times. It ends as
+  `battery_empty`, with `good=2 spoiled=49998`, and never leaves the first direction. NOTES.md says
+  that the head doesn't give up, but not that bumps are at most twice their average gap apart, so
+  that such a shot has no chance.
+- **Rounding settles a lightly damped head early.** With `rig damping=1`, a wobble of 0.8° settles in
+  25.1 s. Losing 1% in each 0.1 s would take 36.8 s.
+- **The `first` that `attach` gives can be gone by the time it's used.** With BIG at `speed 1000` and
+  10,000 events kept, `events FIRST` 10 ms later was `events_gone` in 20 tries of 20.
+- **A full server keeps an app from its own head.** Its `attach` gets `bye server_full`, even when its
+  old connection holds one of the places.
+- **Shutter speeds that some cameras show as `1/2.5` and `1/1.3` are `bad_argument`.** The advice
+  gives the range, which they're in, and doesn't say that a fraction takes whole numbers.
+- **The minute in the middle of a line is a minute of silence.** `status`, sent at a byte every 20 s,
+  was answered after two minutes. NOTES.md can be read either way.
+
+### What was tried, and held
+- **Timing and order:** 1,500 random sessions, with the rig's settings at their limits, gave 181,770
+  events. A separate model checked the length of each exposure, write and unbumped move that ends in
+  `settling`, which shot comes next, and that `status` and `frames` agree with the events. A twin
+  with each `advance` cut in two gave the same lines. `rig` accepted its own reply.
+- **Geometry:** 4,484 plans, from 46 lenses at every overlap from 0 to 99 that fits. None had a hole
+  at 1,500 points, no upright lens fell short within a row, and no lens up to 140° tall fell short
+  between rows, apart from the poles' frames.
+- **The clock:** it kept to real time under constant polling at speeds 1 and 1000, and was exact after
+  2.7 million of `advance 3600`.
+- **Floods:** thousands of `plan`, `status` or refused `retake` commands in one write delayed another
+  client by at most 13 ms.
+- **Size:** 64 named heads of 50,000 frames each were left alone, in about 300 MB. One connection then
+  took each in turn, and found the same frames. Another 60,000 connections that attached and were
+  reset didn't add to the memory. `frames` listed 50,000 frames with the longest labels.
+- **Connections:** packets that always end in the middle of a line, a reply that took 100 s to read,
+  and Unicode spaces. On SIGTERM, busy, named, silent and mid-line clients each got
+  `bye shutting_down`, and after a restart the name was free. README.md's two examples each ran twice.

@@ -14,8 +14,12 @@ data Picture { ahead: Vector, right: Vector, up: Vector }
 
 // The frame is aimed as badly as the tolerance allows, to one side or the other.
 fn picture(direction: Direction, edit rng: random.Rng) -> Picture {
-  yaw = F64(direction.yaw + tolerance * (2 * rng.below(2) - 1)) / 1000.0
-  pitch = F64(direction.pitch + tolerance * (2 * rng.below(2) - 1)) / 1000.0
+  picture_off_by(direction, tolerance * (2 * rng.below(2) - 1), tolerance * (2 * rng.below(2) - 1))
+}
+
+fn picture_off_by(direction: Direction, yaw_error: Int, pitch_error: Int) -> Picture {
+  yaw = F64(direction.yaw + yaw_error) / 1000.0
+  pitch = F64(direction.pitch + pitch_error) / 1000.0
   Picture {
     ahead: toward(yaw, pitch),
     right: toward(yaw + 90.0, 0.0),
@@ -100,6 +104,71 @@ fn expect_poles_overlap(framing: Framing, layout: Layout) {
   }
 }
 
+// Whether `other` shows the point that's `percent` of the way from the middle of this frame's left
+// edge to the middle of its right edge.
+fn Picture.shares_point(self, other: Picture, framing: Framing, percent: F64) -> Bool {
+  turn = spacing(framing.width, 0) * (percent / 100.0 - 0.5)
+  (forward, sideways) = (turn.cos(), turn.sin())
+  point = Vector {
+    x: forward * @ahead.x + sideways * @right.x,
+    y: forward * @ahead.y + sideways * @right.y,
+    z: forward * @ahead.z + sideways * @right.z,
+  }
+
+  other.shows(point, framing)
+}
+
+// Returns the percentage of this frame's width that `other` shows too. That's one stretch, so this
+// walks until it's in it, and then closes in on each end.
+fn Picture.width_share(self, other: Picture, framing: Framing) -> F64 {
+  var inside = 0.0
+  while not @shares_point(other, framing, inside) {
+    inside += 0.5
+    if inside > 100.0 { return 0.0 }
+  }
+
+  ends = [0.0, 100.0].map(edge => {
+    var seen = inside, beyond = edge
+    for _ in 0..40 {
+      middle = (seen + beyond) / 2.0
+      if @shares_point(other, framing, middle) { seen = middle } else { beyond = middle }
+    }
+
+    seen
+  })
+
+  ends[1] - ends[0]
+}
+
+// The least share of its width that any of a row's frames has with a neighbor on either side, when
+// each may be off by the tolerance.
+fn least_width_share(framing: Framing, row: Row) -> F64 {
+  ring = row.directions()
+  var least = 100.0, steps = Set<Int>()
+  for i, here in ring {
+    next = ring[(i + 1) % ring.size]
+    if not steps.add((next.yaw - here.yaw).floor_mod(full_turn)) { continue }
+    for apart in [-tolerance, tolerance] {
+      for left_tilt in [-tolerance, 0, tolerance] {
+        for right_tilt in [-tolerance, 0, tolerance] {
+          left = picture_off_by(here, -apart, left_tilt)
+          right = picture_off_by(next, apart, right_tilt)
+          least =
+            min(least, min(left.width_share(right, framing), right.width_share(left, framing)))
+        }
+      }
+    }
+  }
+
+  least
+}
+
+fn expect_widths_overlap(framing: Framing, layout: Layout) {
+  for row in layout.rows[1..layout.rows.size - 1] {
+    expect least_width_share(framing, row) >= F64(framing.overlap)
+  }
+}
+
 fn framing_of(width: Int, height: Int, overlap: Int) -> Framing {
   Framing { width: width * degree, height: height * degree, overlap }
 }
@@ -142,6 +211,18 @@ test "an upright 50 mm lens's top row overlaps the ceiling's frame on its narrow
   for aim in layout.rows[layout.rows.size - 2].directions() {
     expect share_with_pole(framing, aim, quarter_turn, edit rng) >= 40.0
   }
+}
+
+test "wide frames share the requested width with their neighbors, even next to the poles" {
+  (width, height, overlap) =
+    each((74, 46, 70), (71, 30, 50), (120, 60, 75), (114, 81, 87), (130, 30, 60), (130, 30, 30))
+  framing = framing_of(width, height, overlap)
+  expect_widths_overlap(framing, lay_out(framing, 20_000) else panic("that isn't too many"))
+}
+
+test "a row gets no more directions than cover it, if those share enough of their width" {
+  expect columns_of(framing_of(74, 53, 30)) == [1, 5, 7, 7, 7, 5, 1]
+  expect columns_of(framing_of(120, 140, 10)) == [1, 4, 1]
 }
 
 test "the limit on directions is exact" {

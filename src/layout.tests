@@ -188,6 +188,7 @@ test "real and extreme lenses cover the room with the requested overlap" {
   layout = lay_out(framing, 20_000) else panic("that isn't too many")
   expect_covered(framing, layout)
   expect_neighbors_overlap(framing, layout)
+  expect_widths_overlap(framing, layout)
   expect_poles_overlap(framing, layout)
 }
 
@@ -196,12 +197,25 @@ test "any lens covers the room with the requested overlap" (framing: Framing) {
     expect layout.directions().size <= 2000
     expect_covered(framing, layout)
     expect_neighbors_overlap(framing, layout)
+    expect_widths_overlap(framing, layout)
     expect_poles_overlap(framing, layout)
   } else {
     // The sphere is only 1,650 squares of 5 degrees. A core's area says less than its shorter side,
     // since a long, thin frame soon leaves its band.
     expect min(framing.width, framing.height) * (100 - framing.overlap) / 100 < 5 * degree
   }
+}
+
+// A generated Framing leans toward tiny lenses, which have no layout, so these are drawn evenly.
+test "with any lens, neighbors in a row share the requested width" (seed: Int) {
+  var rng = random.new(seed)
+  framing = Framing {
+    width: rng.between(degree, 179 * degree),
+    height: rng.between(degree, 179 * degree),
+    overlap: rng.between(0, 99),
+  }
+
+  if lay_out(framing, 20_000) is some(layout) { expect_widths_overlap(framing, layout) }
 }
 
 test "an upright 50 mm lens's top row overlaps the ceiling's frame on its narrow sides too" {

@@ -4,7 +4,9 @@
 None.
 
 ## Rules that must always hold
-1. Neighboring frames overlap by at least the amount I asked for, and leave no hole in the room.
+1. Neighboring frames overlap by at least the amount I asked for, and leave no hole in the room. In
+   a row, that holds with any lens, at any pitch. The floor's or the ceiling's frame may be too
+   narrow to share the requested height, and then the next row spans all of it.
 2. The shutter never fires before the head has settled on the planned direction.
 3. A finished panorama has exactly one good frame for each planned direction and exposure, even
    after pauses and retakes.
@@ -27,9 +29,11 @@ None.
 
 ## Other rules that a user would notice
 - Overlap is a minimum share of the field of view as an angle, and not of the picture's pixels.
+  In a row it's a share of the frame's width, along the line between the middles of its sides.
   Between rows it's a share of the frame's height, taken at the middles of the edges. Corners sag,
   so with a lens over about 140° tall, staggered frames can share less there.
 - Neighboring rows may be equally full: `fov=53x74 overlap=30` has 1, 10, 10, 10 and 1 directions.
+  A very wide lens can need so many next to a pole that its rows hardly thin out.
 - A plan always has one frame straight down, one straight up and a row on the horizon. It's shot
   from the floor up, with all of a direction's exposures together, in the order given.
 - A spoiled shot in the current direction is retaken at once. One in a direction that the head has

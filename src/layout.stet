@@ -4,8 +4,11 @@
 // A frame's *core* is what's left of it after half of the overlap is trimmed from each edge. The
 // cores cover the sphere with no holes, so wherever two meet, both frames carry on past the seam by
 // half of the overlap. Each row covers a band of pitch, and the two single frames cover the caps.
+//
+// Near a pole, neighbors in a row are turned against each other, so wide frames can share too
+// little of their width though their cores meet. Such a row gets more frames.
 import ./angle { Direction, Pitch, Yaw, degree, full_turn, half_turn, quarter_turn, tolerance }
-import ./optics { View }
+import ./optics { Lens, View }
 
 part proofs/layout
 
@@ -49,6 +52,16 @@ fn Row.yaw(self, column: Int) -> Yaw {
 spec fn steps_at_most(row: Row, step: Int) -> Bool {
   row.yaw(0) + full_turn - row.yaw(row.columns - 1) <= step
     and every column in 1..row.columns { row.yaw(column) - row.yaw(column - 1) <= step }
+}
+
+// Whether neighbors share the requested part of their width in a row of that many frames. Yaws are
+// rounded, so the steps between them may have two sizes.
+fn Framing.overlaps_in_row(self, pitch: Pitch, columns: Columns) -> Bool {
+  @overlaps_at(pitch, full_turn.ceil_div(columns)) and @overlaps_at(pitch, full_turn / columns)
+}
+
+fn Framing.overlaps_at(self, pitch: Int, step: Int) -> Bool {
+  Lens { width: @width, height: @height }.shares_width(pitch, step, @overlap)
 }
 
 // Whether a frame that's `distance` from a pole overlaps the pole's frame by the requested share of
@@ -137,7 +150,7 @@ fn with_levels(framing: Framing, levels: Int, max_directions: Int) -> Layout? {
   }
 
   upper =
-    try upper_rows(core, level_pitches(levels, cap_edge, half_band), half_band, max_directions)
+    try upper_rows(framing, level_pitches(levels, cap_edge, half_band), half_band, max_directions)
   rows = List.filled_by(2 * levels + 3, i => mirrored_row(upper, i - levels - 1))
   prove every i in 1..rows.size - 1 {
     steps_at_most(rows[i], 2 * (core.yaw_reach(rows[i].pitch.abs(), half_band) - tolerance))
@@ -170,18 +183,24 @@ fn level_pitches(levels: Int, cap_edge: Int, half_band: Int) -> List<Pitch> {
   List.filled_by(levels + 1, level => 2 * level * cap_edge / (2 * levels + 1))
 }
 
-// Gives the row at each pitch enough columns to cover its band, and no fewer than the row above it.
-// Returns none if the whole layout would have more than `max_directions`.
-fn upper_rows(core: View, pitches: [Pitch], half_band: Int, max_directions: Int) -> List<Row>? {
+// Gives the row at each pitch enough columns to cover its band and to overlap as requested, and no
+// fewer than the row above it. Returns none if the layout would have more than `max_directions`.
+fn upper_rows(
+  framing: Framing,
+  pitches: [Pitch],
+  half_band: Int,
+  max_directions: Int,
+) -> List<Row>? {
   claim if result is some(rows) {
     rows.size == pitches.size
       and every i in 0..rows.size {
         rows[i].pitch == pitches[i]
-          and closes(rows[i].columns, core.yaw_reach(pitches[i], half_band) - tolerance)
+          and closes(rows[i].columns, framing.core().yaw_reach(pitches[i], half_band) - tolerance)
       }
       and every i in 1..rows.size { rows[i].columns <= rows[i - 1].columns }
   }
 
+  core = framing.core()
   var rows = List.filled(pitches.size, Row { pitch: 0, columns: 1 })
   var columns: Columns = 1, total = 2
   for level, pitch in reverse pitches {
@@ -196,13 +215,24 @@ fn upper_rows(core: View, pitches: [Pitch], half_band: Int, max_directions: Int)
     reach = core.yaw_reach(pitch, half_band) - tolerance
     if reach <= 0 { return none }
 
-    columns = max(columns, half_turn.ceil_div(reach))
+    fewest = max(columns, half_turn.ceil_div(reach))
+    columns = try framing.columns_to_overlap(pitch, fewest, max_directions - total)
     total += if level == 0 { columns } else { 2 * columns }
     if total > max_directions { return none }
     rows[level] = Row { pitch, columns }
   }
 
   rows
+}
+
+// Returns the fewest columns in that range whose frames overlap as requested. Each count is tried,
+// since more can share less: frames that face each other across a pole line up again.
+fn Framing.columns_to_overlap(self, pitch: Pitch, fewest: Columns, most: Int) -> Columns? {
+  for columns in fewest..=min(most, full_turn) {
+    if @overlaps_in_row(pitch, columns) { return columns }
+  }
+
+  none
 }
 
 // Whether that many frames, which each reach so far to both sides, are enough for a full turn.

@@ -201,8 +201,9 @@ test "any lens covers the room with the requested overlap" (framing: Framing) {
     expect_poles_overlap(framing, layout)
   } else {
     // The sphere is only 1,650 squares of 5 degrees. A core's area says less than its shorter side,
-    // since a long, thin frame soon leaves its band.
+    // since a long, thin frame soon leaves its band. A wide lens's rows may not thin out at all.
     expect min(framing.width, framing.height) * (100 - framing.overlap) / 100 < 5 * degree
+      or (framing.width > framing.height and lay_out(framing, 3300) is not none)
   }
 }
 
@@ -243,4 +244,14 @@ test "the limit on directions is exact" {
   expect lay_out(framing_of(53, 74, 25), 30) is not none
   expect lay_out(framing_of(53, 74, 25), 29) is none
   expect lay_out(framing_of(1, 1, each(0, 95, 99)), 20_000) is none
+}
+
+test "the directions that are added for overlap count toward the limit" {
+  expect columns_of(framing_of(120, 60, 75))
+    == [1, 10, 10, 11, 12, 12, 13, 13, 13, 12, 12, 11, 10, 10, 1]
+  expect lay_out(framing_of(120, 60, 75), 151) is not none
+  expect lay_out(framing_of(120, 60, 75), 150) is none
+
+  // 8,309 directions would cover the room.
+  expect lay_out(framing_of(170, 2, 53), 20_000) is none
 }

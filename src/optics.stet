@@ -5,6 +5,9 @@
 // Spacing frames by the cosine of their pitch ignores both, and leaves holes with a wide lens.
 import ./angle { degree, quarter_turn, tolerance }
 
+// The angles between the middles of a whole frame's opposite edges.
+pub data Lens { width: Int, height: Int }
+
 // The angles from a frame's center to the middles of its edges.
 pub data View { half_width: Int, half_height: Int }
 
@@ -33,14 +36,54 @@ fn View.sees_band(self, pitch: Int, half_band: Int, yaw: Int) -> Bool {
 
 // Returns whether a frame that faces yaw 0 at `tilt` has the point at `yaw` and `pitch` in it.
 fn View.sees(self, tilt: Int, yaw: Int, pitch: Int) -> Bool {
+  lens = Lens { width: 2 * @half_width, height: 2 * @half_height }
+  lens.margins(tilt, yaw, pitch).all(margin => margin >= 0.0)
+}
+
+// Returns how far that point is inside the plane of each of the frame's four edges.
+fn Lens.margins(self, tilt: Int, yaw: Int, pitch: Int) -> [F64; 4] {
   right = radians(pitch).cos() * radians(yaw).sin()
   ahead = radians(pitch).cos() * radians(yaw).cos()
   above = radians(pitch).sin()
 
   depth = ahead * radians(tilt).cos() + above * radians(tilt).sin()
   height = above * radians(tilt).cos() - ahead * radians(tilt).sin()
-  right.abs() <= depth * radians(@half_width).tan()
-    and height.abs() <= depth * radians(@half_height).tan()
+  to_side = depth * half_span(@width)
+  to_top = depth * half_span(@height)
+  [to_side - right, to_side + right, to_top - height, to_top + height]
 }
+
+// Returns whether two frames at `pitch`, which are `step` apart in yaw, each see `percent` of the
+// other's width, even if each is off by the tolerance.
+pub fn Lens.shares_width(self, pitch: Int, step: Int, percent: Int) -> Bool {
+  wanted = radians(@width) * F64(percent) / 100.0
+  tilts = [pitch - tolerance, pitch + tolerance]
+  [step + 2 * tolerance, step - 2 * tolerance].all(
+    yaw => tilts.all(tilt => tilts.all(other => @width_seen(tilt, yaw, other) >= wanted))
+  )
+}
+
+// Returns how much a frame that faces yaw 0 at `tilt` sees of one at `yaw` and `pitch`, in radians
+// along the line between the middles of that one's left and right edges.
+fn Lens.width_seen(self, tilt: Int, yaw: Int, pitch: Int) -> F64 {
+  // A point on that line is the center, plus some multiple of the level direction to its right. So
+  // each margin changes in step with that multiple, and cuts the line where it reaches 0.
+  slopes = @margins(tilt, yaw + quarter_turn, 0)
+  var left = -half_span(@width), right = half_span(@width)
+  for edge, margin in @margins(tilt, yaw, pitch) {
+    if slopes[edge] > 0.0 {
+      left = max(left, -margin / slopes[edge])
+    } else if slopes[edge] < 0.0 {
+      right = min(right, -margin / slopes[edge])
+    } else if margin < 0.0 {
+      return 0.0
+    }
+  }
+
+  max(right.atan() - left.atan(), 0.0)
+}
+
+// How far the picture's edge is from its center, at a depth of 1.
+fn half_span(field_of_view: Int) -> F64 { (radians(field_of_view) / 2.0).tan() }
 
 fn radians(angle: Int) -> F64 { (F64(angle) / F64(degree)).to_radians() }

@@ -146,9 +146,10 @@ Proved of the plan:
   lens can share less. The floor's and the ceiling's frames are overlapped that much from every side.
   Where one of those is narrower than that share, the next row spans all of it.
 - The frames leave no hole in the room, given how far to each side a frame sees. Working that out
-  takes trigonometry, which is only tested. **How much neighbors in the same row overlap isn't
-  proved.** The tests only check that their centers are close enough, and near the floor and the
-  ceiling, frames that are wider than they're tall can share less than was asked (see REVIEWS.md).
+  takes trigonometry, which is only tested.
+- Every pair of neighbors in a row, the last and the first among them, has passed the planner's check
+  that each sees the requested share of the other's width, even if each is 0.02° off. That check is
+  trigonometry too, and is only tested, against a separate measurement of random lenses.
 - The rows run from straight down to straight up, and none has more directions than its neighbor
   nearer the horizon. It may have just as many.
 

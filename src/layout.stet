@@ -64,6 +64,14 @@ fn Framing.overlaps_at(self, pitch: Int, step: Int) -> Bool {
   Lens { width: @width, height: @height }.shares_width(pitch, step, @overlap)
 }
 
+// Whether each of a row's frames overlaps the next as requested, all the way around.
+spec fn overlaps_all_around(framing: Framing, row: Row) -> Bool {
+  framing.overlaps_at(row.pitch.abs(), row.yaw(0) + full_turn - row.yaw(row.columns - 1))
+    and every column in 1..row.columns {
+      framing.overlaps_at(row.pitch.abs(), row.yaw(column) - row.yaw(column - 1))
+    }
+}
+
 // Whether a frame that's `distance` from a pole overlaps the pole's frame by the requested share of
 // its height, or spans all of it, even if each is off by the tolerance.
 spec fn overlaps_pole(framing: Framing, distance: Int) -> Bool {
@@ -88,6 +96,9 @@ pub type Layout { pub readonly framing: Framing, half_band: Int, pub readonly ro
   // That goes for a pole's frame too, from whichever side the next row meets it.
   claim overlaps_pole(@framing, @rows[1].pitch - @rows[0].pitch)
   claim overlaps_pole(@framing, @rows[@rows.size - 1].pitch - @rows[@rows.size - 2].pitch)
+
+  // Neighbors in a row share the requested part of their width.
+  claim every i in 1..@rows.size - 1 { overlaps_all_around(@framing, @rows[i]) }
 
   // The bands meet each other and the caps.
   claim every i in 2..@rows.size - 1 { @rows[i].pitch - @rows[i - 1].pitch <= 2 * @half_band }
@@ -158,6 +169,10 @@ fn with_levels(framing: Framing, levels: Int, max_directions: Int) -> Layout? {
     spreads_evenly(rows[i], core.yaw_reach(rows[i].pitch.abs(), half_band) - tolerance)
   }
 
+  prove every i in 1..rows.size - 1 { overlaps_all_around(framing, rows[i]) } by {
+    every_step_overlaps(framing, rows[i])
+  }
+
   Layout { framing, half_band, rows }
 }
 
@@ -196,6 +211,7 @@ fn upper_rows(
       and every i in 0..rows.size {
         rows[i].pitch == pitches[i]
           and closes(rows[i].columns, framing.core().yaw_reach(pitches[i], half_band) - tolerance)
+          and framing.overlaps_in_row(pitches[i], rows[i].columns)
       }
       and every i in 1..rows.size { rows[i].columns <= rows[i - 1].columns }
   }
@@ -208,6 +224,7 @@ fn upper_rows(
       rows[i].pitch == pitches[i]
         and rows[i].columns <= columns
         and closes(rows[i].columns, core.yaw_reach(pitches[i], half_band) - tolerance)
+        and framing.overlaps_in_row(pitches[i], rows[i].columns)
     }
 
     invariant every i in level + 1..rows.size { rows[i].columns <= rows[i - 1].columns }
@@ -228,6 +245,8 @@ fn upper_rows(
 // Returns the fewest columns in that range whose frames overlap as requested. Each count is tried,
 // since more can share less: frames that face each other across a pole line up again.
 fn Framing.columns_to_overlap(self, pitch: Pitch, fewest: Columns, most: Int) -> Columns? {
+  claim if result is some(columns) { columns >= fewest and @overlaps_in_row(pitch, columns) }
+
   for columns in fewest..=min(most, full_turn) {
     if @overlaps_in_row(pitch, columns) { return columns }
   }

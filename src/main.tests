@@ -472,3 +472,21 @@ test "an app that keeps losing its link sees what one that kept it does" (
     expect send(last, "frames\n") == send("reference", "frames\n")
   })
 }
+
+// Sends text and closes the connection at once, without reading anything.
+fn send_and_close(connection: Str, text: Str) {
+  _ = write_bytes(connection, text, 0s)
+  close(connection)
+  wait(1s)
+}
+
+// This causes far more events than a socket holds.
+const long_run = "speed 0\nplan fov=5x5 overlap=30 exposures=1/100,1/50\nstart\nadvance 3600\n"
+
+test "a whole line that's sent just before closing is run, and half a line isn't" with scenarios {
+  with_server(() => {
+    (last, state) = each(("pause\n", "paused"), ("pause", "shooting"))
+    send_and_close("a", "attach den\n{long_run}{last}")
+    expect send("b", "attach den\n").starts_with("ok head=den new=no state={state} ")
+  })
+}

@@ -17,6 +17,7 @@ fn main() {
   shoot_the_largest_panorama(port)
   tasks.each_index(20, seed => shoot_in_real_time(port, seed))
   take_over_from_a_stalled_client(port)
+  pause_and_close(port)
   leave_busy_heads_alone(port)
 
   // On Windows, :term is a kill.
@@ -100,6 +101,24 @@ fn take_over_from_a_stalled_client(port: net.Port) {
   if past.lines().size != 10_001 { panic("10,000 events weren't kept") }
   _ = exchange(client, "release\n", "ok\n")
   _ = check_frames(client, 20_000)
+}
+
+// Each client closes with events unread, which resets its link. Its `pause` may have been read by
+// then, or still be in the socket behind a long run and some blank lines.
+fn pause_and_close(port: net.Port) {
+  for i in 0..12 {
+    client = net.connect("127.0.0.1", port)
+    _ = exchange(client, "attach den\nplan fov=5x5 overlap=30 exposures=1/100,1/50\n", "ok rows=")
+    client.add("speed 1000\nstart\n")
+    _ = tasks.sleep(20ms + i * 1ms)
+    client.add(if i < 9 { "pause\n" } else { "advance 3600\n{"\n".repeat(20_000)}pause\n" })
+    Net.close(client)
+    _ = tasks.sleep(500ms)
+
+    next = net.connect("127.0.0.1", port)
+    reply = exchange(next, "attach den\nrelease\ncancel\nstatus\n", "ok state=idle")
+    if not reply.contains(" new=no state=paused ") { panic("a pause was lost") }
+  }
 }
 
 // These heads can't settle, so they work without end at the highest speed.

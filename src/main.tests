@@ -490,3 +490,43 @@ test "a whole line that's sent just before closing is run, and half a line isn't
     expect send("b", "attach den\n").starts_with("ok head=den new=no state={state} ")
   })
 }
+
+table LastLine | text: Str {
+  pause        | "pause\n"
+  resume       | "resume\r\n"
+  advance      | "advance 200\n"
+  bump         | "bump 1\n"
+  retake       | "retake 0\n"
+  listing      | "shots\n"
+  malformed    | "pause now\n"
+  quit         | "quit\n"
+  unknown      | "dance\n"
+}
+
+// Spaces make a line as long as it may be, or longer, and spread the lines over several reads.
+type Padding = Int where 0 <= it <= 1020
+type LastLines = List<(Padding, LastLine)> where it.size <= 12
+
+test "closing without reading leaves a head just as reading everything first does" (
+  lines: LastLines,
+  has_half_line: Bool,
+  is_stalled: Bool,
+) with scenarios {
+  with_server(() => {
+    text = "speed 0\nplan fov=6x6 overlap=0 exposures=1/100\nstart\nadvance 600\n"
+      + lines.map(((padding, line)) => " ".repeat(padding) + line.text).join("")
+      + if has_half_line { "cancel" } else { "" }
+    _ = send("reader", "attach reader\n{text}")
+    close("reader")
+
+    _ = write_bytes("closer", "attach closer\n{text}", 0s)
+    if is_stalled { wait(1s) }
+    close("closer")
+    wait(1s)
+
+    heads = ["reader", "closer"].map(
+      name => send("next-{name}", "attach {name}\nstatus\n").replace(name, "")
+    )
+    expect heads[0].contains(" new=no ") and heads[1] == heads[0]
+  })
+}

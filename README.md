@@ -128,6 +128,9 @@ kept. Asking for less than `first` is `events_gone`, so use `status` and `frames
 
 - **Anyone who knows a name can take its head.** The newest `attach` wins. The old connection is
   sent `bye replaced`, if it can be, and closed, and nothing more that it sent is run.
+- **Only a reply makes it certain that a command ran.** When an app closes, every whole line that can
+  still be had from its link is run in order, with no reply. Half a line isn't, nor is anything after
+  `quit`, an unknown command, a line that's too long, or a takeover, even by the same app.
 - A name is 1 to 32 of `a-z`, `0-9` and `-`. At most 64 heads have names.
 - A named head is forgotten after 30 real minutes in a row with no connection, whatever its state.
   Nothing survives a restart.

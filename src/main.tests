@@ -503,9 +503,9 @@ table LastLine | text: Str {
   unknown      | "dance\n"
 }
 
-// Spaces make a line as long as it may be, or longer, and spread the lines over several reads.
-type Padding = Int where 0 <= it <= 1020
-type LastLines = List<(Padding, LastLine)> where it.size <= 12
+// These fit in one read, since a simulated reset discards what's still in the socket. Linux keeps
+// that, and test/run.stet checks that it's run.
+type LastLines = List<LastLine> where it.size <= 12
 
 test "closing without reading leaves a head just as reading everything first does" (
   lines: LastLines,
@@ -514,7 +514,7 @@ test "closing without reading leaves a head just as reading everything first doe
 ) with scenarios {
   with_server(() => {
     text = "speed 0\nplan fov=6x6 overlap=0 exposures=1/100\nstart\nadvance 600\n"
-      + lines.map(((padding, line)) => " ".repeat(padding) + line.text).join("")
+      + lines.map(line => line.text).join("")
       + if has_half_line { "cancel" } else { "" }
     _ = send("reader", "attach reader\n{text}")
     close("reader")
@@ -528,5 +528,22 @@ test "closing without reading leaves a head just as reading everything first doe
       name => send("next-{name}", "attach {name}\nstatus\n").replace(name, "")
     )
     expect heads[0].contains(" new=no ") and heads[1] == heads[0]
+  })
+}
+
+test "a line may have 1,024 bytes and no more after a close too" with scenarios {
+  with_server(() => {
+    (size, state) = each((1024, "paused"), (1025, "shooting"), (2000, "shooting"))
+    line = "status".pad_end(size) + each("\n", "\r\n")
+    send_and_close("a", "attach den\n{long_plan}start\nshots\n{line}pause\n")
+    expect send("b", "attach den\n").starts_with("ok head=den new=no state={state} ")
+  })
+}
+
+test "a head can be named or released just before closing" with scenarios {
+  with_server(() => {
+    send_and_close("a", "attach den\n{long_plan}shots\nrelease\ncancel\nattach hall\n{short_plan}")
+    expect send("b", "attach den\n").starts_with("ok head=den new=yes ")
+    expect send("c", "attach hall\n").starts_with("ok head=hall new=no state=ready ")
   })
 }

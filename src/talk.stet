@@ -55,18 +55,55 @@ pub fn handle_connection(edit connection: listener.Connection) fails listener.En
 
 fn converse(edit connection: listener.Connection, client: Client, edit head: Simulator) {
   loop {
-    line = wait_for_line(edit connection, client, head.next_step_at())
+    line = wait_for_line(edit connection, client, head.next_step_at()) catch :aborted {
+      if not has_hung_up(connection) { fail listener.EndReason.aborted }
+      return run_last_lines(edit connection, client, edit head)
+    }
 
-    // A command acts at the moment it's read, so whatever was due by then happens first.
-    head.sync(Clock.monotonic())
-    send_events(edit connection, client, edit head)
+    if take_turn(edit connection, client, edit head, line else "") is :close { return }
+  }
+}
 
-    // Nothing waits between this test and the command, so no attach can come between them.
-    if client.is_replaced() { fail Replaced {} }
-    if line is some(text) and not text.is_blank() {
-      if answer(edit connection, client, edit head, text) is :close { return }
+// Runs the whole lines that a client sent before it hung up. The listener won't read from a broken
+// link, so they're taken from its buffer, and then straight from the socket.
+fn run_last_lines(edit connection: listener.Connection, client: Client, edit head: Simulator) {
+  var input = copy connection.buffered()
+  while take_last_line(connection, edit input) is some(line) {
+    if not tasks.yield_now() { give_up(client) }
+    if take_turn(edit connection, client, edit head, line) is :close { break }
+  }
+}
+
+// Returns none if the next line is cut off or too long.
+fn take_last_line(connection: listener.Connection, edit input: List<u8>) -> Text? {
+  while not has_line(input) {
+    if Net.read_some(connection.socket, edit input, max_line_size) is :ok(0) | :closed | :broken {
+      return none
     }
   }
+
+  end = try input.find('\n')
+  line = input[..end].strip_suffix("\r") else input[..end]
+  if line.size > max_line_size { return none }
+  text = line.utf8_lossy()
+  input.remove_range(0, end + 1)
+  text
+}
+
+// Brings the head up to date, and then runs the line unless it's blank.
+fn take_turn(
+  edit connection: listener.Connection,
+  client: Client,
+  edit head: Simulator,
+  line: Str,
+) -> Next {
+  // A command acts at the moment it's read, so whatever was due by then happens first.
+  head.sync(Clock.monotonic())
+  send_events(edit connection, client, edit head)
+
+  // Nothing waits between this test and the command, so no attach can come between them.
+  if client.is_replaced() { fail Replaced {} }
+  if line.is_blank() { :carry_on } else { answer(edit connection, client, edit head, line) }
 }
 
 // Returns none if the head's next step, more of a line or a newer connection comes before a whole
@@ -81,7 +118,7 @@ fn wait_for_line(
   // `read_line` would miss a step or an attach, and time half a line anew. It does any other
   // waiting, since only that lets a full server drop a client that has never spoken.
   needs_own_wait = next_step_at is not none or client.has_name() or connection.buffered_size() > 0
-  if needs_own_wait and not has_line(connection) {
+  if needs_own_wait and not has_line(connection.buffered()) {
     connection.flush()  // A slow client makes this take a while, so the clock is read after it.
     wait = if next_step_at is some(due) { due - Clock.monotonic() } else { options.idle_timeout }
     outcome = connection.wait_for_more_input_or(
@@ -90,16 +127,14 @@ fn wait_for_line(
       () => client.is_replaced(),
     )
     if outcome is :timed_out and next_step_at is none { fail listener.EndReason.idle }
-    if not has_line(connection) { return none }
+    if not has_line(connection.buffered()) { return none }
   }
 
   connection.read_line(max_line_size).utf8_lossy()
 }
 
 // Whether `read_line` would end at once, with a line or because it's too long even for a CR.
-fn has_line(connection: listener.Connection) -> Bool {
-  connection.buffered().has('\n') or connection.buffered_size() > max_line_size + 1
-}
+fn has_line(input: [u8]) -> Bool { input.has('\n') or input.size > max_line_size + 1 }
 
 type Next = carry_on | close
 
@@ -112,12 +147,12 @@ fn answer(
   request = command.parse_request(line) catch error {
     match error {
       :bad_argument(reason) => {
-        connection.send("error bad_argument {reason}\n")
+        send(edit connection, "error bad_argument {reason}\n")
         return :carry_on
       }
       // The client may be speaking some other protocol, so nothing more of its input is run.
       :unknown_command => {
-        connection.send("error unknown_command try help\n")
+        send(edit connection, "error unknown_command try help\n")
         return :close
       }
     }
@@ -125,7 +160,7 @@ fn answer(
 
   reply = run(client, edit head, request) catch Refusal(reason) { report.error(reason) }
   send_events(edit connection, client, edit head)
-  connection.send(reply)
+  send(edit connection, reply)
   if request is :run(:quit) { :close } else { :carry_on }
 }
 
@@ -147,9 +182,24 @@ fn run(client: Client, edit head: Simulator, request: command.Request) -> Text {
 
 fn send_events(edit connection: listener.Connection, client: Client, edit head: Simulator) {
   while head.session.next_events() is some(lines) {
-    connection.send(lines)
+    send(edit connection, lines)
     if not tasks.yield_now() or client.is_replaced() { give_up(client) }
   }
+}
+
+// Sends nothing to a client that has hung up, whose last commands still have to be run.
+fn send(edit connection: listener.Connection, lines: Str) {
+  connection.send(lines) catch :aborted {
+    if not has_hung_up(connection) { fail listener.EndReason.aborted }
+  }
+}
+
+// Tells whether a read or a send was aborted because the client closed. The other causes are a
+// takeover, a shutdown and a client that has stopped reading.
+fn has_hung_up(connection: listener.Connection) -> Bool {
+  // A close is reported at once, but a limit of 0s would time out before it looked.
+  not listener.is_draining()
+    and tasks.limit_waits(100ms, () => Net.wait_for_close(connection.socket)) is :closed
 }
 
 // Ends the connection before its reply is complete, for an attach or a shutdown.

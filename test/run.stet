@@ -17,7 +17,13 @@ fn main() {
   shoot_the_largest_panorama(port)
   tasks.each_index(20, seed => shoot_in_real_time(port, seed))
   take_over_from_a_stalled_client(port)
-  pause_and_close(port)
+
+  // Other systems may discard a link's unread input when it's reset.
+  if Process.system() is :linux {
+    pause_and_close(port)
+    close_after_many_commands(port)
+  }
+
   leave_busy_heads_alone(port)
 
   // On Windows, :term is a kill.
@@ -103,22 +109,38 @@ fn take_over_from_a_stalled_client(port: net.Port) {
   _ = check_frames(client, 20_000)
 }
 
-// Each client closes with events unread, which resets its link. Its `pause` may have been read by
-// then, or still be in the socket behind a long run and some blank lines.
+// Each client closes with events unread, which resets its link as the next ones are being sent.
 fn pause_and_close(port: net.Port) {
-  for i in 0..12 {
+  for i in 0..10 {
     client = net.connect("127.0.0.1", port)
     _ = exchange(client, "attach den\nplan fov=5x5 overlap=30 exposures=1/100,1/50\n", "ok rows=")
     client.add("speed 1000\nstart\n")
     _ = tasks.sleep(20ms + i * 1ms)
-    client.add(if i < 9 { "pause\n" } else { "advance 3600\n{"\n".repeat(20_000)}pause\n" })
+    client.add("pause\n")
     Net.close(client)
-    _ = tasks.sleep(500ms)
-
-    next = net.connect("127.0.0.1", port)
-    reply = exchange(next, "attach den\nrelease\ncancel\nstatus\n", "ok state=idle")
-    if not reply.contains(" new=no state=paused ") { panic("a pause was lost") }
+    if not status_of_den(port, 300ms).contains("ok state=paused ") { panic("a pause was lost") }
   }
+}
+
+// Most of these lines are still in the socket when the link is reset, and some span two reads.
+fn close_after_many_commands(port: net.Port) {
+  client = net.connect("127.0.0.1", port)
+  client.add(
+    "attach den\nspeed 0\n{largest_plan()}start\nadvance 3600\nframes\n"
+      + "advance 1\r\n".repeat(1000)
+      + "advance 1"
+  )
+  Net.close(client)
+  if not status_of_den(port, 3s).contains(" time=4600.000000 ") {
+    panic("the whole lines weren't each run once")
+  }
+}
+
+// Returns that head's status, and frees its name. It waits first, as a takeover stops any commands
+// that are left.
+fn status_of_den(port: net.Port, wait: Duration) -> Text {
+  _ = tasks.sleep(wait)
+  exchange(net.connect("127.0.0.1", port), "attach den\nrelease\nstatus\n", "ok state=")
 }
 
 // These heads can't settle, so they work without end at the highest speed.

@@ -547,3 +547,16 @@ test "a head can be named or released just before closing" with scenarios {
     expect send("c", "attach hall\n").starts_with("ok head=hall new=no state=ready ")
   })
 }
+
+const busy_run = "speed 1000\nplan fov=10x15 overlap=30 exposures=1/100,1/50,1/25\nstart\n"
+
+test "an app that stops at a breakpoint keeps its head, and gets every event" with scenarios {
+  with_server(() => {
+    before = write_bytes("app", busy_run, 0s).bytes().utf8_lossy()
+    wait(140s)
+    events = events_in(before + send_and_watch("app", ""))
+    for number, event in events { expect event.ends_with(" seq={number}") }
+    expect events.last() == "state time=1952.623333 state=finished seq=8875"
+    expect send("app", "status\n").starts_with("ok state=finished ")
+  })
+}

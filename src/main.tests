@@ -560,3 +560,35 @@ test "an app that stops at a breakpoint keeps its head, and gets every event" wi
     expect send("app", "status\n").starts_with("ok state=finished ")
   })
 }
+
+type Stall = Duration where 0s <= it <= 30m - 2s
+type Stalls = List<Stall> where it.size <= 3
+
+// Each of these causes more than a socket holds.
+table Flood | text: Str       | times: Size {
+  events    | "advance 200\n" | 1
+  listing   | "shots\n"       | 1
+  replies   | "help\n"        | 1000
+}
+
+test "an app that stops reading for under 30 minutes at a time gets every line" (
+  stalls: Stalls,
+  flood: Flood,
+  is_named: Bool,
+) with scenarios {
+  with_server(() => {
+    shoot = "speed 0\nplan fov=6x6 overlap=0 exposures=1/100\nstart\n"
+    request = flood.text.repeat(flood.times)
+    _ = send("reference", shoot)
+    replies = stalls.map(_ => send("reference", request))
+
+    _ = send("app", if is_named { "attach den\n{shoot}" } else { shoot })
+    for i, stall in stalls {
+      before = write_bytes("app", request, 0s).bytes().utf8_lossy()
+      wait(stall)
+      expect before + send("app", "") == replies[i]
+    }
+
+    expect send("app", "status\n").starts_with("ok state=shooting ")
+  })
+}

@@ -57,7 +57,12 @@ None.
 - A line has at most 1,024 bytes, and blank ones are ignored. A client that closes its sending side
   ends its connection.
 - A client is dropped after 30 minutes in which it sent nothing and its head did nothing, or after a
-  minute in the middle of a line.
+  minute of silence in the middle of a line. Each byte starts that minute again.
+- A client that isn't reading is kept for 30 minutes from when it last took anything, even after
+  `quit`, and gets every line if it reads in that time. Then it's reset, and its waiting commands
+  aren't run unless it had closed its sending side. TCP only shows reading in steps, so taking just
+  a few lines may not count.
+- An app that's far behind in reading has its commands run late, once it has caught up.
 - A named head's 30 minutes alone begin when its connection ends, even if that was dropped as idle.
 - A replaced connection's last command takes its full effect, but `bye replaced` may come in place
   of its remaining events and its reply.

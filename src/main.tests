@@ -592,3 +592,38 @@ test "an app that stops reading for under 30 minutes at a time gets every line" 
     expect send("app", "status\n").starts_with("ok state=shooting ")
   })
 }
+
+test "an app that takes nothing for 30 minutes is dropped, and no more of it is run"
+    with scenarios {
+  with_server(() => {
+    _ = write_bytes("a", "attach den\n{long_plan}shots\ncancel\n", 0s)
+    wait(30m + 2s)
+    expect write_bytes("a", "", 1s).is_closed()
+    expect send("b", "attach den\n") == "ok head=den new=no state=ready first=0 next=0\n"
+  })
+}
+
+test "a line that's finished while the app isn't reading is run once it has caught up"
+    with scenarios {
+  with_server(() => {
+    _ = write_bytes("app", "{busy_run}sta", 0s)
+    wait(30s)
+    _ = write_bytes("app", "tus\n", 0s)
+    wait(29m)
+    expect send_and_watch("app", "").contains("\nok state=finished ")
+  })
+}
+
+test "a long stall holds up neither a takeover nor a shutdown" with scenarios {
+  with_server(() => {
+    request = each(busy_run, "help\nquit\n")
+    for name in ["den", "hall"] { _ = write_bytes(name, "attach {name}\n{request}", 0s) }
+    wait(29m)
+    expect write_bytes("new", "attach den\n", 150ms).bytes().starts_with("ok head=den new=no ")
+
+    since = checkpoint()
+    send_sigterm()
+    expect since.exit_codes() == [0]
+    expect checkpoint().at - since.at < 4000
+  })
+}

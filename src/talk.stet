@@ -20,6 +20,7 @@ const time_to_finish_sending = 100ms
 pub const options: listener.Options = listener.Options {
   idle_timeout: 30m,  // A person may leave a panorama paused for a while.
   read_timeout: 60s,
+  write_timeout: 30m,  // An app reads nothing while it's stopped at a breakpoint.
   shutdown_timeout: 4s,
   files_per_connection: 0,
   memory_per_connection: 32 << 20,  // enough for the largest panorama and its list of frames
@@ -41,6 +42,8 @@ pub fn handle_connection(edit connection: listener.Connection) fails listener.En
 
     // A send that was aborted may have left half a line, which nothing can follow.
     if ending is listener.EndReason(reason) and (reason is :aborted or not is_replaced) {
+      if reason is :closed { finish_sending(edit connection) }
+      if reason is :idle | :too_long { wait_until_delivered(connection) }
       fail reason
     }
 
@@ -51,6 +54,28 @@ pub fn handle_connection(edit connection: listener.Connection) fails listener.En
   }
 
   client.hand_over(head)
+  finish_sending(edit connection)
+}
+
+// Ends the output of a connection that gets no goodbye.
+fn finish_sending(edit connection: listener.Connection) {
+  connection.flush()
+  Net.shutdown(connection.socket)
+  wait_until_delivered(connection)
+}
+
+// The system soon discards what's left in a closed socket, so a client that's behind gets as long
+// to take its last lines as it does for any others.
+fn wait_until_delivered(connection: listener.Connection) {
+  var left = Net.unacked_bytes(connection.socket), taken_at = Clock.monotonic(), pause = 1ms
+  while left > 0 and Clock.monotonic() - taken_at < options.write_timeout {
+    if listener.is_draining() or Net.peek(connection.socket) is :broken { return }
+    if tasks.sleep(pause) is not :woke { return }
+    pause = min(2 * pause, 100ms)
+
+    before = replace(edit left, Net.unacked_bytes(connection.socket))
+    if left < before { taken_at = Clock.monotonic() }
+  }
 }
 
 fn converse(edit connection: listener.Connection, client: Client, edit head: Simulator) {

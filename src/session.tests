@@ -147,6 +147,38 @@ test "a seed repeats a panorama, however its time is cut up" {
   expect whole.send("frames") == sliced.send("frames")
 }
 
+test "random bumps keep their rate, leave quiet spells, and repeat" {
+  var session = Session(), twin = Session(), times = List<F64>()
+  setup: List<Text> = ["rig bumps=10", "plan fov=120x140 overlap=10 exposures=600", "start"]
+  for request in setup + List.filled(10, "advance 3600") {
+    lines = session.send(request)
+    expect lines == twin.send(request)
+    for line in lines.lines() {
+      if line.starts_with("event bumped ") { times.push(number(line, "time")) }
+    }
+  }
+
+  gaps = List.filled_by(times.size - 1, i => times[i + 1] - times[i])
+  expect 5600 <= times.size <= 6400
+  expect 6 * gaps.size <= 100 * gaps.count(gap => gap > 15.0) <= 11 * gaps.size
+}
+
+test "an exposure that's much longer than the average gap between bumps gets its chance" {
+  var session = Session()
+  for line in ["rig bumps=10", "plan fov=53x74 overlap=25 exposures=1/4,2,15", "start"] {
+    _ = session.send(line)
+  }
+
+  for _ in 0..212 {
+    _ = session.run(:advance(1h))
+    while session.run_batch() is not none {}
+  }
+
+  status = session.send("status")
+  expect field(status, "state") == "finished"
+  expect field(status, "good") == "90" and field(status, "shots") == "90"
+}
+
 const short_plan = "plan fov=120x140 overlap=10 exposures=1/100"
 
 test "events repeats what happened from a number on, with each frame's status as it was" {

@@ -3,6 +3,7 @@ import ./camera { Electronics }
 import ./layout { Framing }
 import ./mount { Mechanics }
 import ./plan { Bracket, Exposure }
+import ./rig { BumpRate }
 
 // Six directions.
 fn plan_with(take exposures: Bracket) -> Plan {
@@ -319,4 +320,36 @@ test "bumps come at the rig's rate, however the shooting is cut into pauses or p
   }
 
   expect 1650 <= bumps <= 1950
+}
+
+test "how long it has been quiet says nothing about when the next bump comes" (
+  bumps: BumpRate,
+  seed: Int,
+  keeps_pausing: Bool,
+) {
+  var head = Head(slow_plan(), Rig { bumps, seed }), times: List<Duration> = [0s]
+  head.start()
+  if bumps == 0 {
+    expect head.bumps_in(1h) == 0
+    return
+  }
+
+  average = 1m / bumps
+  while head.now < average * 2000 {
+    times += head.run_for(average).filter(event => event.what is :bumped(_)).map(event => event.at)
+    if keeps_pausing {
+      head.pause()
+      head.resume()
+    }
+  }
+
+  // After any quiet, the next half of an average gap has this chance of a bump. The count may be
+  // off by six standard deviations, which is too rare for any seed to reach.
+  chance = 1.0 - (-0.5).exp()
+  gaps = List.filled_by(times.size - 1, i => times[i + 1] - times[i])
+  for halves in 0..6 {
+    lasted = F64(gaps.count(gap => gap > average * halves / 2))
+    ended = lasted - F64(gaps.count(gap => gap > average * (halves + 1) / 2))
+    expect (ended - chance * lasted).abs() < 6.0 * (lasted * chance * (1.0 - chance)).sqrt()
+  }
 }

@@ -27,6 +27,7 @@ None.
     connection, except an accepted `attach` to my head's name.
 14. An accepted `retake direction=N` rejects all of that direction's good frames, and no other frame.
 15. A whole command that the server has received isn't skipped just because I closed without reading.
+16. How long the floor has been quiet says nothing about when the next random bump comes.
 
 ## Other rules that a user would notice
 - Overlap is a minimum share of the field of view as an angle, and not of the picture's pixels.

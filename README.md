@@ -82,7 +82,7 @@ The events look like this. There are also `event buffer_full` and `event bumped`
 | `damping` | 30 | The percentage of the wobble that dies in each 0.1 s |
 | `buffer` | 6 | Frames that the camera's buffer holds |
 | `write_time` | 1 | Seconds to write a frame to the card |
-| `bumps` | 0 | Random bumps in a minute of shooting |
+| `bumps` | 0 | Random bumps in a minute of shooting, on average. One is equally likely at any moment |
 | `card_errors` | 0 | The percentage of writes that fail |
 | `battery` | 50000 | Frames that the camera can take in one panorama |
 | `seed` | 1 | The same seed, with the same commands at the same simulated times, gives the same frames |

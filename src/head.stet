@@ -405,18 +405,20 @@ fn Head.announce_state(edit self) {
 
   // Random bumps only come while the head is shooting, so that an idle session has nothing due.
   @next_bump_at = if @state is :shooting and @rig.bumps > 0 {
-    // Shooting begins partway through a gap. What's left of it is spread like the shorter of two.
-    @now + min(@gap_between_bumps(), @gap_between_bumps())
+    @now + @gap_between_bumps()
   } else {
     none
   }
 }
 
-// Any length up to twice the average is as likely as any other.
+// A bump has the same chance in each microsecond, so a gap can be drawn afresh at any moment.
 fn Head.gap_between_bumps(edit self) -> Duration {
   require @rig.bumps > 0
 
-  @rng.between(1, (2m / @rig.bumps).ms()) * 1ms
+  chance = F64(@rig.bumps) / F64(1m.micros())
+  quiet_micros = ((1.0 - @rng.float()).ln() / (-chance).log1p()).floor().to_int()
+    else panic("no draw gives more than 37 average gaps")
+  (quiet_micros + 1) * 1us
 }
 
 fn Head.jolt(edit self, size: Wobble) {

@@ -1,4 +1,4 @@
-// What a rectilinear lens sees of the sphere around it. This is the only module with floats.
+// What a rectilinear lens sees of the sphere around it. No other module has trigonometry.
 //
 // A frame's edges are straight in the picture, so they don't follow lines of equal pitch. Its
 // corners sag toward the horizon, and a tilted frame spans less yaw at one edge than at the other.

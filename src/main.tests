@@ -48,6 +48,15 @@ test "help gives both forms of retake, and a malformed one is refused even with 
   })
 }
 
+test "a shutter speed such as 1/2.5 is told to use whole numbers" with scenarios {
+  with_server(() => {
+    expect send("app", "plan fov=120x140 overlap=10 exposures=1/2.5\n")
+      == "error bad_argument a fraction takes whole numbers above 0, such as 2/5\n"
+    expect send("app", "plan fov=120x140 overlap=10 exposures=2/5\n")
+      .ends_with("\nok rows=3 directions=6 shots=6\n")
+  })
+}
+
 test "a line that is too long closes the connection" with scenarios {
   with_server(() => {
     expect send("app", "x".repeat(2000)) == "bye line_too_long\n"
@@ -316,6 +325,14 @@ test "an attach or a release that's refused touches no one" with scenarios {
     }
 
     expect send("a", "status\nrelease\n") == "ok state=idle\nok\n"
+  })
+}
+
+test "a refused attach or release says whether the head has a name" with scenarios {
+  with_server(() => {
+    expect send("app", "release\n") == "error wrong_state the head has no name\n"
+    expect send("app", "attach hall\n").starts_with("ok ")
+    expect send("app", "attach porch\n") == "error wrong_state the head already has a name\n"
   })
 }
 

@@ -323,6 +323,15 @@ test "a direction has to be planned and shot before it's retaken" {
   expect session.send("retake direction={each("0", beyond)}").starts_with("error no_plan ")
 }
 
+test "an app isn't told to wait for a direction once the battery is empty" {
+  var session = Session()
+  for line in ["rig battery=10", bracketed_plan, "start"] { _ = session.send(line) }
+  expect session.send("retake direction=3").starts_with("error direction_not_done wait until ")
+  expect session.send("advance 600").contains(" state=battery_empty ")
+  expect session.send("retake direction=3")
+    == "error direction_not_done the battery ran out before that direction was done\n"
+}
+
 test "a direction with one exposure still gets a count in its reply" {
   var session = Session()
   for line in [short_plan, "start", "advance 60"] { _ = session.send(line) }

@@ -129,6 +129,23 @@ test "a number in range is accepted, or the advice says how many decimals it may
   }
 }
 
+test "a fraction that's refused is told something that's wrong with it" {
+  numbers = ["1", "2.5", "2.0", ".5", "1e3", "0", "-2", "601", "9999999", "99999999999999999999"]
+  (top, bottom) = (each(numbers), each(numbers))
+  value = (try top.to_float()) / (try bottom.to_float())
+  _ = parse(plan_with("exposures={top}/{bottom}")) catch :bad_argument(advice) {
+    if advice.contains("whole numbers") {
+      expect not "{top}{bottom}".bytes.all(byte => byte.is_digit())
+    } else if advice.contains("24 characters") {
+      expect top.size + bottom.size >= 24
+    } else {
+      expect advice.contains("from 0.000001 to 600") and not (1.0e-6 <= value <= 600.0)
+    }
+
+    return
+  }
+}
+
 test "an exposure padded with zeros can't swell every frame's line" {
   padded = "0".repeat(900) + "1"
   expect parse(plan_with("exposures={padded}")) fails :bad_argument(

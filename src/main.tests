@@ -336,6 +336,30 @@ test "a refused attach or release says whether the head has a name" with scenari
   })
 }
 
+test "in any state, attach and release only blame the state if the name isn't the cause"
+    with scenarios {
+  with_server(() => {
+    (commands, state) = each(
+      ("", "idle"),
+      (short_plan, "ready"),
+      ("{short_plan}start\n", "shooting"),
+      ("{short_plan}start\npause\n", "paused"),
+      ("{short_plan}start\nadvance 60\n", "finished"),
+      ("rig battery=1\n{short_plan}start\nadvance 60\n", "battery_empty"),
+    )
+    _ = send("named", "attach den\n")
+    for app in ["named", "unnamed"] {
+      expect send(app, "speed 0\n{commands}status\n").contains("\nok state={state}")
+    }
+
+    expect send("named", "attach den\nattach hall\n")
+      == "error wrong_state the head already has a name\n".repeat(2)
+    expect send("unnamed", "release\n") == "error wrong_state the head has no name\n"
+    expect send("unnamed", "attach hall\n")
+      .starts_with(if state == "idle" { "ok " } else { "error wrong_state the panorama's state " })
+  })
+}
+
 test "64 heads can have names, and release frees a place at once" with scenarios {
   with_server(() => {
     for i in 1..=64 {

@@ -464,7 +464,8 @@ fn Watcher.check_retake(self, direction: Str, rejected: [Text], reply: Str) {
   is_blurring = @count("open") == 1 and @was_shaken
   wasted = @count("blurred") + @count("lost") + @count("rejected") + if is_blurring { 1 } else { 0 }
   if good.size < 3 {
-    expect reply.starts_with("error direction_not_done ")
+    advice = if @state == "battery_empty" { "the battery ran out" } else { "wait" }
+    expect reply.starts_with("error direction_not_done {advice} ")
   } else if @planned.size + wasted + 3 > @battery {
     expect reply.starts_with("error battery_empty ")
   } else {
@@ -493,6 +494,12 @@ fn Watcher.play(edit self, settings: Str, steps: [Step]) {
     @compare(status, frames)
     if lines.contains("error ") { expect lines.lines().size == 1 and status + frames == before }
     before = status + frames
+  }
+
+  if @state == "battery_empty" {
+    for direction in 0..6 {
+      @check_retake("{direction}", [], session.send("retake direction={direction}"))
+    }
   }
 
   for from in [0, @past.size / 2] {

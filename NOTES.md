@@ -54,7 +54,11 @@ None.
   90.012.
 - An angle has up to 3 decimals and a time up to 6. More are refused, except in an exposure.
 - An exposure lasts from 1 µs to 10 minutes, is rounded to a microsecond, and is echoed as it was
-  written, in up to 24 characters. Two that are equally long are refused.
+  written, in up to 24 characters. Two that are equally long are refused. A fraction takes whole
+  numbers.
+- An error's advice gives its cause, so one code can come with different advice. A named head's
+  `attach` is told of the name, whatever its state. `direction_not_done` only blames the battery in
+  the state `battery_empty`.
 - A line has at most 1,024 bytes, and blank ones are ignored. A client that closes its sending side
   ends its connection.
 - A client is dropped after 30 minutes in which it sent nothing and its head did nothing, or after a

@@ -187,14 +187,26 @@ fn parse_bracket(text: Str) -> Bracket fails ParseError {
   var exposures = List<Exposure>()
   for written in text.split(',') {
     label = Label.of(written) else fail bad("an exposure is at most 24 characters")
-    time = parse_shutter_time(label)
-      else fail bad("an exposure is from 0.000001 to 600 seconds, such as 1/60 or 0.5")
+    time = parse_shutter_time(label) else fail bad(advice_for_exposure(label))
     if exposures.any(other => other.time == time) { fail bad("an exposure is given twice") }
     exposures.push(Exposure { label, time })
   }
 
   Bracket.of(exposures) else fail bad("there are too many exposures")
 }
+
+// Says why an exposure was refused. One minus sign puts a fraction out of range, but two don't.
+fn advice_for_exposure(text: Str) -> Str {
+  (top, bottom) = text.cut('/')
+  if bottom is some(divisor)
+      and (text.count("-") > 1 or not is_integer(top) or not is_integer(divisor)) {
+    "a fraction takes whole numbers above 0, such as 2/5"
+  } else {
+    "an exposure is from 0.000001 to 600 seconds, such as 1/60 or 0.5"
+  }
+}
+
+fn is_integer(text: Str) -> Bool { (text.to_int() else parse_whole_number(text)) is not none }
 
 fn parse_shutter_time(text: Str) -> ShutterTime? {
   ShutterTime.of((try parse_rounded(text)).units * 1us)

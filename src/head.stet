@@ -239,7 +239,10 @@ pub fn Head.retake_direction(edit self, direction: Int) -> Size fails Refusal {
   shots = @plan.exposures.size
   numbers = @album.good_frames(direction * shots, (direction + 1) * shots)
   proof album.count_good_frames(@album, direction * shots, (direction + 1) * shots)
-  if numbers.size < shots { fail Refusal.direction_not_done }
+  if numbers.size < shots {
+    if @state is :battery_empty { fail Refusal.direction_given_up }
+    fail Refusal.direction_not_done
+  }
 
   prove every number, frame in @album.frames {
     if frame.status is :saving { not @album.has_good_frame(frame.capture.shot) }

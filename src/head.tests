@@ -232,7 +232,7 @@ test "a direction's other errors come before the battery's" {
   var head = started(Rig { battery: 3 })
   _ = head.run_for(1m)
   expect head.retake_direction(6) fails :no_such_direction
-  expect head.retake_direction(1) fails :direction_not_done
+  expect head.retake_direction(1) fails :direction_given_up
   expect head.retake_direction(0) fails :battery_empty
 }
 

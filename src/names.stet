@@ -44,6 +44,7 @@ pub type Attachment = named_own | took_over | canceled
 
 // Gives `head` the name, or swaps it for the head that has the name once that's handed over.
 pub fn Client.attach(self, name: Name, edit head: Simulator) -> Attachment fails Refusal {
+  if @has_name() { fail Refusal.already_named }
   if not head.session.is_idle() { fail Refusal.wrong_state }
   Names.join(@number, name)
   if not @news().wait_until(() => Names.holder(name) == @number) { return :canceled }
@@ -52,7 +53,7 @@ pub fn Client.attach(self, name: Name, edit head: Simulator) -> Attachment fails
 }
 
 pub fn Client.release(self) fails Refusal {
-  if not @has_name() { fail Refusal.wrong_state }
+  if not @has_name() { fail Refusal.not_named }
   Names.leave(@number)
 }
 

@@ -28,7 +28,7 @@ fn frame_fields(plan: Plan, number: Size, frame: Frame) -> Text {
     + " wobble={degrees(capture.wobble)} opened={seconds(capture.opened_at)}"
 }
 
-pub fn error(reason: Refusal) -> Text { "error {reason.name} {reason.advice}\n" }
+pub fn error(reason: Refusal) -> Text { "error {reason.code()} {reason.advice}\n" }
 
 pub fn rows(plan: Plan) -> Text {
   var lines = ""

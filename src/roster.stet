@@ -76,7 +76,7 @@ pub fn Roster.join(edit self, client: Int, name: Name) fails Refusal {
   claim if succeeds { @line(name) == (old self).line(name) + [client] }
   claim touches_only(old self, self, name) and identical(@parked(name), (old self).parked(name))
 
-  if @names.has(client) { fail Refusal.wrong_state }
+  if @names.has(client) { fail Refusal.already_named }
   if not @places.has(name) and @places.size >= max_names { fail Refusal.too_many_heads }
   @line_up(client, name)
 }

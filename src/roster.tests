@@ -39,7 +39,7 @@ test "a client that gives up waiting doesn't leave its own head under the name" 
 test "a client has one name at a time" {
   var roster = Roster()
   roster.join(1, "den")
-  expect roster.join(1, each("den", "hall")) fails :wrong_state
+  expect roster.join(1, each("den", "hall")) fails :already_named
   roster.leave(1)
   roster.join(1, "hall")
   expect roster.name_of(1) == "hall" and roster.holder("den") is none

@@ -419,8 +419,8 @@ fn Head.gap_between_bumps(edit self) -> Duration {
   require @rig.bumps > 0
 
   chance = F64(@rig.bumps) / F64(1m.micros())
-  quiet_micros = ((1.0 - @rng.float()).ln() / (-chance).log1p()).floor().to_int()
-    else panic("no draw gives more than 37 average gaps")
+  quiet_micros = ((1.0 - @rng.float()).ln() / (-chance).log1p()).floor().to_int(low: 0)
+    else panic("a draw gives from 0 to 37 average gaps")
   (quiet_micros + 1) * 1us
 }
 

@@ -131,6 +131,8 @@ kept. Asking for less than `first` is `events_gone`, so use `status` and `frames
 - **Only a reply makes it certain that a command ran.** When an app closes, every whole line that can
   still be had from its link is run in order, with no reply. Half a line isn't, nor is anything after
   `quit`, an unknown command, a line that's too long, or a takeover, even by the same app.
+- On a fast head, the `first` from `attach` may be gone by the time that `events` asks for it.
+- A full server sends `bye server_full` even to an app that wants its own head back.
 - A name is 1 to 32 of `a-z`, `0-9` and `-`. At most 64 heads have names.
 - A named head is forgotten after 30 real minutes in a row with no connection, whatever its state.
   Nothing survives a restart.
@@ -147,7 +149,7 @@ Proved of the plan:
 - Neighboring rows overlap by at least the requested share of the frame's height, even if each is
   0.02° off. That's taken at the middles of the frames' edges, so staggered frames from a very tall
   lens can share less. The floor's and the ceiling's frames are overlapped that much from every side.
-  Where one of those is narrower than that share, the next row spans all of it.
+  One of those may be too narrow to share that much height, and then the next row spans all of it.
 - The frames leave no hole in the room, given how far to each side a frame sees. Working that out
   takes trigonometry, which is only tested.
 - Every pair of neighbors in a row, the last and the first among them, has passed the planner's check
@@ -197,14 +199,19 @@ Only tested, of reconnecting: that it leaves the events and frames as they would
 replaced connection stops and hands its head over, that `attach` needs an idle head, `release`, and
 the 30 minutes. One test drops the link at random, and compares the events with an unbroken run's.
 
+Only tested, of slow and closing apps: that an app's last lines are run after it closes, and that one
+which stops reading is kept, and loses no line. Tests compare each with an app that reads promptly.
+slow/stall.stet stalls real sockets for seven minutes, so it's run by hand.
+
 Also only tested: that a panorama does finish, that a plan is accepted if it fits in 20,000 shots
 and refused if not, that `rig` sets the settings that it names, the order of retakes, how much
 wobble a move sets off, how long moves, swings and writes take, how `speed` and `advance` move the
-clock, how often bumps and card errors come, which error a refusal gives, reading commands, writing
-replies and events, and the connections. Two tests play the app, and check the rules from the lines
-alone under random rigs, pauses, bumps and retakes. test/run.stet runs the largest panorama through
-the built server, retakes one of its directions, takes it over from a client that has stopped
-reading, and leaves 64 busy heads alone.
+clock, how often bumps and card errors come, that a bump is as likely after any length of quiet,
+which error and advice a refusal gives, reading commands, writing replies and events, and the
+connections. Two tests play the app, and check the rules from the lines alone under random rigs,
+pauses, bumps and retakes. test/run.stet runs the largest panorama through the built server, retakes
+one of its directions, takes it over from a client that has stopped reading, and leaves 64 busy
+heads alone.
 
 Checked at run time: arithmetic, indexes, and that real time doesn't go back. A failure there would
 end just that head and its connection, and free its name.

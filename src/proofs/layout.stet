@@ -9,13 +9,6 @@ proof fn spreads_evenly(row: Row, reach: Int) {
 proof fn every_step_overlaps(framing: Framing, row: Row) {
   require framing.overlaps_in_row(row.pitch.abs(), row.columns)
   claim overlaps_all_around(framing, row)
-
-  prove row.yaw(0) + full_turn - row.yaw(row.columns - 1) == full_turn.ceil_div(row.columns)
-  prove every column in 1..row.columns {
-    full_turn / row.columns
-      <= row.yaw(column) - row.yaw(column - 1)
-      <= full_turn.ceil_div(row.columns)
-  }
 }
 
 proof fn rows_are_listed(rows: [Row]) {

@@ -372,6 +372,7 @@ pub fn Head.next_due(self) -> Duration? {
 // thing, moves the clock to `until` and returns false.
 pub fn Head.step(edit self, until: Duration) -> Bool {
   require until >= @now
+  claim @now <= until
 
   if @state is :ready { return false }
   @now = min(@next_due() else until, until)

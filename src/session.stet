@@ -233,7 +233,7 @@ pub fn Session.run_batch(edit self) -> List<Event>? {
   spec before = running
   var steps = 0
   while steps < batch_size and running.step(@clock) {
-    invariant carries_on(before, running, none)
+    invariant carries_on(before, running, none) and running.now <= @clock
 
     steps += 1
   }

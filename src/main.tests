@@ -668,3 +668,19 @@ test "a long stall holds up neither a takeover nor a shutdown" with scenarios {
     expect checkpoint().at - since.at < 4000
   })
 }
+
+test "a head that's taken from a stalled app has the events and frames of an unbroken run"
+    with scenarios {
+  with_server(() => {
+    shoot = "rig bumps=5 card_errors=5\nplan fov=10x15 overlap=30 exposures=1/100\nstart\n"
+    unbroken = send("reference", "speed 0\n{shoot}advance 3600\n")
+    frames = send("reference", "frames\n")
+
+    _ = write_bytes("a", "attach den\nspeed 10\n{shoot}{each("", "help\n".repeat(300))}", 0s)
+    wait(each(100s, 29m))
+    if each(false, true) { close("a") }
+    expect send("b", "attach den\nspeed 0\nadvance 3600\n").starts_with("ok head=den new=no ")
+    expect events_in(send("b", "events 0\n")) == events_in(unbroken)
+    expect send("b", "frames\n") == frames
+  })
+}

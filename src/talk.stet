@@ -80,7 +80,7 @@ fn wait_until_delivered(connection: listener.Connection) {
 
 fn converse(edit connection: listener.Connection, client: Client, edit head: Simulator) {
   loop {
-    line = wait_for_line(edit connection, client, head.next_step_at()) catch :aborted {
+    line = wait_for_line(edit connection, client, edit head) catch :aborted {
       if not has_hung_up(connection) { fail listener.EndReason.aborted }
       return run_last_lines(edit connection, client, edit head)
     }
@@ -136,15 +136,17 @@ fn take_turn(
 fn wait_for_line(
   edit connection: listener.Connection,
   client: Client,
-  next_step_at: MonotonicTime?,
+  edit head: Simulator,
 ) -> Text? {
+  next_step_at = head.next_step_at()
   connection.mark_idle()  // A shutdown doesn't wait for a connection that is between requests.
 
   // `read_line` would miss a step or an attach, and time half a line anew. It does any other
   // waiting, since only that lets a full server drop a client that has never spoken.
   needs_own_wait = next_step_at is not none or client.has_name() or connection.buffered_size() > 0
   if needs_own_wait and not has_line(connection.buffered()) {
-    connection.flush()  // A slow client makes this take a while, so the clock is read after it.
+    // A slow client makes this take a while, so the clock is read after it.
+    keep_ready_for_takeover(client, edit head, () => connection.flush())
     wait = if next_step_at is some(due) { due - Clock.monotonic() } else { options.idle_timeout }
     outcome = connection.wait_for_more_input_or(
       client.news(),
@@ -172,12 +174,12 @@ fn answer(
   request = command.parse_request(line) catch error {
     match error {
       :bad_argument(reason) => {
-        send(edit connection, "error bad_argument {reason}\n")
+        send(edit connection, client, edit head, "error bad_argument {reason}\n")
         return :carry_on
       }
       // The client may be speaking some other protocol, so nothing more of its input is run.
       :unknown_command => {
-        send(edit connection, "error unknown_command try help\n")
+        send(edit connection, client, edit head, "error unknown_command try help\n")
         return :close
       }
     }
@@ -185,7 +187,7 @@ fn answer(
 
   reply = run(client, edit head, request) catch Refusal(reason) { report.error(reason) }
   send_events(edit connection, client, edit head)
-  send(edit connection, reply)
+  send(edit connection, client, edit head, reply)
   if request is :run(:quit) { :close } else { :carry_on }
 }
 
@@ -207,15 +209,36 @@ fn run(client: Client, edit head: Simulator, request: command.Request) -> Text {
 
 fn send_events(edit connection: listener.Connection, client: Client, edit head: Simulator) {
   while head.session.next_events() is some(lines) {
-    send(edit connection, lines)
+    send(edit connection, client, edit head, lines)
     if not tasks.yield_now() or client.is_replaced() { give_up(client) }
   }
 }
 
 // Sends nothing to a client that has hung up, whose last commands still have to be run.
-fn send(edit connection: listener.Connection, lines: Str) {
-  connection.send(lines) catch :aborted {
+fn send(edit connection: listener.Connection, client: Client, edit head: Simulator, lines: Str) {
+  keep_ready_for_takeover(client, edit head, () => connection.send(lines)) catch :aborted {
     if not has_hung_up(connection) { fail listener.EndReason.aborted }
+  }
+}
+
+// A head waits while `write` is held up, so that its client misses no event. A copy runs on, and
+// takes its place if the write fails, or the next holder would have half an hour to catch up with.
+fn keep_ready_for_takeover(
+  client: Client,
+  edit head: Simulator,
+  write: fn() fails listener.EndReason,
+) {
+  if not client.has_name() or head.next_step_at() is none { return write() }
+
+  var stand_in: Simulator? = none
+  tasks.cancel_when_with(edit stand_in, write, lent => {
+    while tasks.sleep(1m) is :woke {
+      if lent is none { lent = copy head }
+      if edit lent is some(running) { _ = running.catch_up(Clock.monotonic()) }
+    }
+  }) catch reason {
+    if take stand_in is some(running) { head = running }
+    fail reason
   }
 }
 

@@ -11,12 +11,12 @@ fn plan_with(take exposures: Bracket) -> Plan {
   plan.make(framing, exposures) else panic("that isn't too many")
 }
 
-fn small_plan() -> Plan {
+fn twelve_shot_plan() -> Plan {
   plan_with([Exposure { label: "1/100", time: 10ms }, Exposure { label: "1", time: 1s }])
 }
 
 fn started(rig: Rig) -> Head {
-  var head = Head(small_plan(), rig)
+  var head = Head(twelve_shot_plan(), rig)
   head.start()
   head
 }
@@ -52,7 +52,7 @@ test "the first shutter waits for the move and the wobble" {
 }
 
 test "the clock waits for the start, which happens only once" {
-  var head = Head(small_plan(), Rig {})
+  var head = Head(twelve_shot_plan(), Rig {})
   expect head.run_for(1m).is_empty()
   expect head.now == 0s
   head.start()

@@ -2,8 +2,29 @@
 import tasks
 import server/scenarios { checkpoint, close, send_sigterm, wait, write_bytes, write_bytes_until }
 
+// Both have six directions. The first has one exposure, and the second has two.
+const six_shot_plan = "plan fov=120x140 overlap=10 exposures=1/100\n"
+const twelve_shot_plan = "plan fov=120x140 overlap=10 exposures=1/100,1\n"
+
+// Its list of shots is more than a socket holds. Nothing is due between 3 s and the end of the
+// first exposure, at 52.613 s.
+const huge_slow_plan = "plan fov=3x3 overlap=0 exposures=50\n"
+
+// Each of these starts a panorama that causes far more events than a socket holds.
+const flood_at_once = "speed 0\nplan fov=5x5 overlap=30 exposures=1/100,1/50\nstart\nadvance 3600\n"
+
+const flood_in_real_time =
+  "speed 1000\nplan fov=10x15 overlap=30 exposures=1/100,1/50,1/25\nstart\n"
+
 fn with_server(scenario: fn()) {
   scenarios.run(main, settings: ["--listen", "127.0.0.1:8090"], scenario)
+}
+
+fn serve_two_clients() -> u8 {
+  options = listener.Options { ..talk.options, max_connections: 2 }
+  given = cli.read<Options>("panohead") catch _ { return 2 }
+  serve(given.listen, options)
+  0
 }
 
 // Sends text on the named connection, which stays open, and returns what arrives within a second.
@@ -18,7 +39,24 @@ fn send_and_watch(connection: Str, text: Str) -> Text {
     .utf8_lossy()
 }
 
-const small_plan = "plan fov=120x140 overlap=10 exposures=1/100,1\n"
+// Sends text and closes the connection at once, without reading anything.
+fn send_and_close(connection: Str, text: Str) {
+  _ = write_bytes(connection, text, 0s)
+  close(connection)
+  wait(1s)
+}
+
+// Returns the live and the repeated events among the lines, without their first words.
+fn events_in(lines: Str) -> List<Text> {
+  lines.lines().filter_map(
+    line => (line.strip_prefix("event ") else line.strip_prefix("past ")).map(rest => "{rest}")
+  )
+}
+
+fn expect_replaced(connection: Str) {
+  goodbye = write_bytes(connection, "", 1s)
+  expect goodbye.bytes() == "bye replaced\n" and goodbye.is_closed()
+}
 
 test "help lists the commands, and quit closes the connection" with scenarios {
   with_server(() => {
@@ -77,7 +115,7 @@ test "a shutdown doesn't wait for an idle client" with scenarios {
 test "events arrive as they happen, at the chosen speed" with scenarios {
   with_server(() => {
     speed = each(1, 10)
-    _ = send("app", "speed {speed}\n{small_plan}")
+    _ = send("app", "speed {speed}\n{twelve_shot_plan}")
     wait(5s)
     since = checkpoint()
     events = send_and_watch("app", "start\n")
@@ -97,7 +135,7 @@ test "events arrive as they happen, at the chosen speed" with scenarios {
 
 test "at speed 0, only advance moves the clock" with scenarios {
   with_server(() => {
-    _ = send("app", "speed 0\n{small_plan}start\n")
+    _ = send("app", "speed 0\n{twelve_shot_plan}start\n")
     wait(5m)
     expect send("app", "advance 0.5\n") == "ok time=0.500000\n"
   })
@@ -105,14 +143,15 @@ test "at speed 0, only advance moves the clock" with scenarios {
 
 test "half a line doesn't hold up the events" with scenarios {
   with_server(() => {
-    expect send_and_watch("app", "{small_plan}start\nsta").ends_with("state=finished seq=49\n")
+    expect send_and_watch("app", "{twelve_shot_plan}start\nsta")
+      .ends_with("state=finished seq=49\n")
     expect send("app", "tus\n").starts_with("ok state=finished ")
   })
 }
 
 test "a line that is too long closes the connection during a panorama too" with scenarios {
   with_server(() => {
-    _ = send("app", "{small_plan}start\n")
+    _ = send("app", "{twelve_shot_plan}start\n")
     expect send("app", "x".repeat(2000)) == "bye line_too_long\n"
   })
 }
@@ -142,7 +181,7 @@ test "a client is dropped after a minute in the middle of a line" with scenarios
 
 test "the end of a panorama doesn't give half a line another minute" with scenarios {
   with_server(() => {
-    _ = send("app", "{small_plan}start\nsta")
+    _ = send("app", "{twelve_shot_plan}start\nsta")
     wait(65s)
     expect send("app", "").ends_with("state=finished seq=49\nbye idle\n")
   })
@@ -160,12 +199,9 @@ test "a command acts when it's read, and its events come before its reply" with 
   })
 }
 
-// Nothing is due between 3 s and the end of the first exposure, at 52.613 s.
-const long_plan = "plan fov=3x3 overlap=0 exposures=50\n"
-
 test "an event isn't late because the list of shots was slow to be read" with scenarios {
   with_server(() => {
-    _ = send("app", "{long_plan}start\nadvance 5\n")
+    _ = send("app", "{huge_slow_plan}start\nadvance 5\n")
     _ = write_bytes("app", "shots\n", 0s)
     wait(40s)
     expect send("app", "").contains("ok shots=")
@@ -178,7 +214,7 @@ test "an event comes when it's due, or as soon as a slow client has caught up" w
   with_server(() => {
     (request, stall) = (each("shots\n", "help\n".repeat(600)), each(0s, 10s, 40s, 55s))
     since = checkpoint()
-    _ = send("app", "{long_plan}start\n")
+    _ = send("app", "{huge_slow_plan}start\n")
     wait(5s)
     _ = send("app", "")
     _ = write_bytes("app", request + each("", "sta"), 0s)
@@ -204,7 +240,7 @@ test "a silent client is kept while its head works, and dropped once both are id
 
 test "a shutdown doesn't wait for a panorama" with scenarios {
   with_server(() => {
-    _ = send("app", "{small_plan}start\n")
+    _ = send("app", "{twelve_shot_plan}start\n")
     since = checkpoint()
     send_sigterm()
     expect since.exit_codes() == [0]
@@ -214,23 +250,16 @@ test "a shutdown doesn't wait for a panorama" with scenarios {
 
 test "clients that shoot at once each have a head of their own" with scenarios {
   with_server(() => {
-    alone = send_and_watch("alone", "speed 0\n{small_plan}start\nadvance 60\n")
+    alone = send_and_watch("alone", "speed 0\n{twelve_shot_plan}start\nadvance 60\n")
     together = simulate(
       only: [],
       () => tasks.map_index(
         3,
-        i => send_and_watch("app-{i}", "speed 0\n{small_plan}start\nadvance 60\n"),
+        i => send_and_watch("app-{i}", "speed 0\n{twelve_shot_plan}start\nadvance 60\n"),
       ),
     )
     expect together == [alone, alone, alone]
   })
-}
-
-fn serve_two_clients() -> u8 {
-  options = listener.Options { ..talk.options, max_connections: 2 }
-  given = cli.read<Options>("panohead") catch _ { return 2 }
-  serve(given.listen, options)
-  0
 }
 
 test "a full server gives the place of a client that never spoke to a new one" with scenarios {
@@ -244,26 +273,12 @@ test "a full server gives the place of a client that never spoke to a new one" w
   })
 }
 
-const short_plan = "plan fov=120x140 overlap=10 exposures=1/100\n"
-
-// Returns the live and the repeated events among the lines, without their first words.
-fn events_in(lines: Str) -> List<Text> {
-  lines.lines().filter_map(
-    line => (line.strip_prefix("event ") else line.strip_prefix("past ")).map(rest => "{rest}")
-  )
-}
-
-fn expect_replaced(connection: Str) {
-  goodbye = write_bytes(connection, "", 1s)
-  expect goodbye.bytes() == "bye replaced\n" and goodbye.is_closed()
-}
-
 test "an app reconnects to its head, and asks for what it missed" with scenarios {
   with_server(() => {
     expect send("a", "help\n").contains("usage attach NAME\nusage release\nusage events FROM\n")
     expect send("a", "speed 0\nattach den\n")
       == "ok\nok head=den new=yes state=idle first=0 next=0\n"
-    expect events_in(send("a", "{short_plan}start\nadvance 3\n")).size == 6
+    expect events_in(send("a", "{six_shot_plan}start\nadvance 3\n")).size == 6
     close("a")
 
     expect send("b", "attach den\n") == "ok head=den new=no state=shooting first=0 next=6\n"
@@ -287,7 +302,7 @@ test "a head keeps its own rig, and a newcomer's is given up" with scenarios {
 
 test "the newest attach wins, and the old connection is told" with scenarios {
   with_server(() => {
-    _ = send("a", "speed 0\nattach den\n{short_plan}start\npause\n{each("", "resu")}")
+    _ = send("a", "speed 0\nattach den\n{six_shot_plan}start\npause\n{each("", "resu")}")
     expect send("b", "attach den\n") == "ok head=den new=no state=paused first=0 next=3\n"
     expect_replaced("a")
     expect send("b", "advance 60\n")
@@ -298,7 +313,7 @@ test "the newest attach wins, and the old connection is told" with scenarios {
 test "a connection that has stopped reading loses its head, and no more of it is run"
     with scenarios {
   with_server(() => {
-    _ = send("a", "attach den\n{long_plan}")
+    _ = send("a", "attach den\n{huge_slow_plan}")
     flood = each("shots\n", "help\n".repeat(2000))
     _ = write_bytes("a", flood + each("cancel\n", "release\n", "start\n"), 0s)
     wait(1s)
@@ -315,7 +330,7 @@ test "an attach or a release that's refused touches no one" with scenarios {
       expect send("a", "attach {name}\n").starts_with("error wrong_state ")
     }
 
-    _ = send("b", short_plan)
+    _ = send("b", six_shot_plan)
     for line in ["attach den\n", "release\n"] {
       expect send("b", line).starts_with("error wrong_state ")
     }
@@ -341,11 +356,11 @@ test "in any state, attach and release only blame the state if the name isn't th
   with_server(() => {
     (commands, state) = each(
       ("", "idle"),
-      (short_plan, "ready"),
-      ("{short_plan}start\n", "shooting"),
-      ("{short_plan}start\npause\n", "paused"),
-      ("{short_plan}start\nadvance 60\n", "finished"),
-      ("rig battery=1\n{short_plan}start\nadvance 60\n", "battery_empty"),
+      (six_shot_plan, "ready"),
+      ("{six_shot_plan}start\n", "shooting"),
+      ("{six_shot_plan}start\npause\n", "paused"),
+      ("{six_shot_plan}start\nadvance 60\n", "finished"),
+      ("rig battery=1\n{six_shot_plan}start\nadvance 60\n", "battery_empty"),
     )
     _ = send("named", "attach den\n")
     for app in ["named", "unnamed"] {
@@ -370,7 +385,7 @@ test "64 heads can have names, and release frees a place at once" with scenarios
     expect send("a", "attach extra\n").starts_with("error too_many_heads ")
     expect send("b", "attach h1\n").contains(" new=no ")
     expect send("b", "attach extra\n").starts_with("error wrong_state ")
-    expect send("b", "{short_plan}release\n").ends_with("\nok\n")
+    expect send("b", "{six_shot_plan}release\n").ends_with("\nok\n")
     expect send("b", "status\n").starts_with("ok state=ready ")
     expect send("a", "attach extra\n").contains(" new=yes ")
     expect send("b", "attach h1\n").starts_with("error wrong_state ")
@@ -380,7 +395,7 @@ test "64 heads can have names, and release frees a place at once" with scenarios
 
 test "a released head keeps its numbering, and has no more to do with its old name" with scenarios {
   with_server(() => {
-    _ = send("a", "attach den\n{short_plan}bump 0\nrelease\n")
+    _ = send("a", "attach den\n{six_shot_plan}bump 0\nrelease\n")
     expect send("b", "attach den\n") == "ok head=den new=yes state=idle first=0 next=0\n"
     expect send("a", "cancel\nattach hall\nrelease\nquit\n")
       == "ok\nok head=hall new=yes state=idle first=1 next=1\nok\nok\n"
@@ -391,7 +406,7 @@ test "a released head keeps its numbering, and has no more to do with its old na
 
 test "of clients that attach at once, each is answered and just one keeps the head" with scenarios {
   with_server(() => {
-    _ = send("first", "speed 0\nattach den\n{short_plan}start\n")
+    _ = send("first", "speed 0\nattach den\n{six_shot_plan}start\n")
     replies = simulate(only: [], () => tasks.map_index(4, i => send("app-{i}", "attach den\n")))
     heard = tasks.map_index(4, i => replies[i] + send("app-{i}", ""))
     attached = "ok head=den new=no state=shooting first=0 next=2\n"
@@ -403,9 +418,9 @@ test "of clients that attach at once, each is answered and just one keeps the he
 
 test "a named head shoots on at its speed, however its connection ends" with scenarios {
   with_server(() => {
-    unbroken = send("reference", "speed 0\n{short_plan}start\nadvance 63\n")
+    unbroken = send("reference", "speed 0\n{six_shot_plan}start\nadvance 63\n")
     ending = each("", "quit\n", "dance\n", "sta", "x".repeat(2000))
-    _ = send("a", "speed 10\nattach hall\n{short_plan}start\n{ending}")
+    _ = send("a", "speed 10\nattach hall\n{six_shot_plan}start\n{ending}")
     close("a")
     wait(3s)
     expect send("b", "attach hall\n") == "ok head=hall new=no state=finished first=0 next=32\n"
@@ -415,7 +430,7 @@ test "a named head shoots on at its speed, however its connection ends" with sce
 
 test "a paused head stays paused after its client is dropped as idle" with scenarios {
   with_server(() => {
-    _ = send("a", "attach den\n{short_plan}start\npause\n")
+    _ = send("a", "attach den\n{six_shot_plan}start\npause\n")
     wait(59m)
     expect send("a", "").ends_with("seq=3\nbye idle\n")
     expect send("b", "attach den\n") == "ok head=den new=no state=paused first=0 next=4\n"
@@ -426,7 +441,7 @@ test "a paused head stays paused after its client is dropped as idle" with scena
 test "a head is forgotten after 30 minutes in a row alone, at rest or at work" with scenarios {
   with_server(() => {
     endless = "rig card_errors=100\nplan fov=120x140 overlap=10 exposures=600\nstart\n"
-    (commands, state) = each((short_plan, "ready"), (endless, "shooting"))
+    (commands, state) = each((six_shot_plan, "ready"), (endless, "shooting"))
     _ = send("a", "attach den\n{commands}")
     close("a")
     for alone in [29m, 29m, 30m - 1s] {
@@ -445,7 +460,7 @@ test "a forgotten head frees its place, and a refused attach doesn't keep it" wi
     for i in 1..=64 { _ = send("app-{i}", "attach h{i}\nquit\n") }
     wait(29m)
     expect send("a", "attach extra\n").starts_with("error too_many_heads ")
-    expect send("a", "{short_plan}attach h1\n").contains("error wrong_state ")
+    expect send("a", "{six_shot_plan}attach h1\n").contains("error wrong_state ")
     wait(2m)
     for i in 1..=64 {
       expect send("new-{i}", "attach n{i}\nquit\n").contains(" new=yes ")
@@ -455,7 +470,7 @@ test "a forgotten head frees its place, and a refused attach doesn't keep it" wi
 
 test "a head that has a connection isn't forgotten" with scenarios {
   with_server(() => {
-    _ = send("a", "attach den\n{short_plan}quit\n")
+    _ = send("a", "attach den\n{six_shot_plan}quit\n")
     for line in ["attach den\n", "status\n", "status\n"] {
       wait(20m)
       _ = send("b", line)
@@ -467,7 +482,7 @@ test "a head that has a connection isn't forgotten" with scenarios {
 
 test "a shutdown doesn't wait for named heads" with scenarios {
   with_server(() => {
-    _ = send("a", "attach den\n{small_plan}start\nquit\n")
+    _ = send("a", "attach den\n{twelve_shot_plan}start\nquit\n")
     _ = send("b", "attach hall\n")
     since = checkpoint()
     send_sigterm()
@@ -487,7 +502,7 @@ test "an app that keeps losing its link sees what one that kept it does" (
   seed: Int,
 ) with scenarios {
   with_server(() => {
-    shoot = "rig bumps=20 card_errors=20 seed={seed}\n{small_plan}start\n"
+    shoot = "rig bumps=20 card_errors=20 seed={seed}\n{twelve_shot_plan}start\n"
     unbroken = send("reference", "speed 0\n{shoot}advance 3600\n")
 
     var seen = events_in(send("app-0", "speed 5\nattach den\n{shoot}"))
@@ -514,20 +529,10 @@ test "an app that keeps losing its link sees what one that kept it does" (
   })
 }
 
-// Sends text and closes the connection at once, without reading anything.
-fn send_and_close(connection: Str, text: Str) {
-  _ = write_bytes(connection, text, 0s)
-  close(connection)
-  wait(1s)
-}
-
-// This causes far more events than a socket holds.
-const long_run = "speed 0\nplan fov=5x5 overlap=30 exposures=1/100,1/50\nstart\nadvance 3600\n"
-
 test "a whole line that's sent just before closing is run, and half a line isn't" with scenarios {
   with_server(() => {
     (last, state) = each(("pause\n", "paused"), ("pause", "shooting"))
-    send_and_close("a", "attach den\n{long_run}{last}")
+    send_and_close("a", "attach den\n{flood_at_once}{last}")
     expect send("b", "attach den\n").starts_with("ok head=den new=no state={state} ")
   })
 }
@@ -576,24 +581,25 @@ test "a line may have 1,024 bytes and no more after a close too" with scenarios 
   with_server(() => {
     (size, state) = each((1024, "paused"), (1025, "shooting"), (2000, "shooting"))
     line = "status".pad_end(size) + each("\n", "\r\n")
-    send_and_close("a", "attach den\n{long_plan}start\nshots\n{line}pause\n")
+    send_and_close("a", "attach den\n{huge_slow_plan}start\nshots\n{line}pause\n")
     expect send("b", "attach den\n").starts_with("ok head=den new=no state={state} ")
   })
 }
 
 test "a head can be named or released just before closing" with scenarios {
   with_server(() => {
-    send_and_close("a", "attach den\n{long_plan}shots\nrelease\ncancel\nattach hall\n{short_plan}")
+    send_and_close(
+      "a",
+      "attach den\n{huge_slow_plan}shots\nrelease\ncancel\nattach hall\n{six_shot_plan}",
+    )
     expect send("b", "attach den\n").starts_with("ok head=den new=yes ")
     expect send("c", "attach hall\n").starts_with("ok head=hall new=no state=ready ")
   })
 }
 
-const busy_run = "speed 1000\nplan fov=10x15 overlap=30 exposures=1/100,1/50,1/25\nstart\n"
-
 test "an app that stops at a breakpoint keeps its head, and gets every event" with scenarios {
   with_server(() => {
-    before = write_bytes("app", busy_run, 0s).bytes().utf8_lossy()
+    before = write_bytes("app", flood_in_real_time, 0s).bytes().utf8_lossy()
     wait(140s)
     events = events_in(before + send_and_watch("app", ""))
     for number, event in events { expect event.ends_with(" seq={number}") }
@@ -637,7 +643,7 @@ test "an app that stops reading for under 30 minutes at a time gets every line" 
 test "an app that takes nothing for 30 minutes is dropped, and no more of it is run"
     with scenarios {
   with_server(() => {
-    _ = write_bytes("a", "attach den\n{long_plan}shots\ncancel\n", 0s)
+    _ = write_bytes("a", "attach den\n{huge_slow_plan}shots\ncancel\n", 0s)
     wait(30m + 2s)
     expect write_bytes("a", "", 1s).is_closed()
     expect send("b", "attach den\n") == "ok head=den new=no state=ready first=0 next=0\n"
@@ -647,7 +653,7 @@ test "an app that takes nothing for 30 minutes is dropped, and no more of it is 
 test "a line that's finished while the app isn't reading is run once it has caught up"
     with scenarios {
   with_server(() => {
-    _ = write_bytes("app", "{busy_run}sta", 0s)
+    _ = write_bytes("app", "{flood_in_real_time}sta", 0s)
     wait(30s)
     _ = write_bytes("app", "tus\n", 0s)
     wait(29m)
@@ -657,7 +663,7 @@ test "a line that's finished while the app isn't reading is run once it has caug
 
 test "a long stall holds up neither a takeover nor a shutdown" with scenarios {
   with_server(() => {
-    request = each(busy_run, "help\nquit\n")
+    request = each(flood_in_real_time, "help\nquit\n")
     for name in ["den", "hall"] { _ = write_bytes(name, "attach {name}\n{request}", 0s) }
     wait(29m)
     expect write_bytes("new", "attach den\n", 150ms).bytes().starts_with("ok head=den new=no ")

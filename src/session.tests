@@ -1,5 +1,10 @@
 import ./mount { Damping, Slack, Wobble }
 
+// Each has six directions, with one, two or three exposures.
+const six_shot_plan = "plan fov=120x140 overlap=10 exposures=1/100"
+const twelve_shot_plan = "plan fov=120x140 overlap=10 exposures=1/100,1"
+const eighteen_shot_plan = "plan fov=120x140 overlap=10 exposures=1/100,1/25,1/5"
+
 // Returns the events that the command leads to, and then its reply.
 fn Session.send(edit self, line: Str) -> Text {
   reply = @run(command.parse(line))
@@ -7,8 +12,6 @@ fn Session.send(edit self, line: Str) -> Text {
   while @next_events() is some(lines) { events.add(lines) }
   events + reply
 }
-
-const small_plan = "plan fov=120x140 overlap=10 exposures=1/100,1"
 
 test "a plan lists its rows, and then its shots" {
   var session = Session()
@@ -63,25 +66,25 @@ test "a panorama can be replaced once it's finished, but not while it's being sh
   var session = Session()
   expect session.send("status") == "ok state=idle\n"
   expect session.send("start").starts_with("error no_plan ")
-  _ = session.send(small_plan)
+  _ = session.send(twelve_shot_plan)
   expect session.send("advance 1").starts_with("error wrong_state ")
   _ = session.send("start")
-  expect session.send(each("start", small_plan)).starts_with("error wrong_state ")
+  expect session.send(each("start", twelve_shot_plan)).starts_with("error wrong_state ")
 
   _ = session.send("advance 60")
   expect session.send("status")
     == "ok state=finished time=60.000000 head=still wobble=0.000 buffered=0 good=12 spoiled=0 shots=12\n"
-  _ = session.send(small_plan)
+  _ = session.send(twelve_shot_plan)
   expect session.send("status").starts_with("ok state=ready time=0.000000 ")
 }
 
 test "a paused panorama is kept until it's resumed or canceled" {
   var session = Session()
-  _ = session.send(small_plan)
+  _ = session.send(twelve_shot_plan)
   expect session.send(each("pause", "resume")).starts_with("error wrong_state ")
   _ = session.send("start")
   expect session.send("pause") == "event state time=0.000000 state=paused seq=2\nok\n"
-  expect session.send(small_plan).starts_with("error wrong_state ")
+  expect session.send(twelve_shot_plan).starts_with("error wrong_state ")
   expect session.send("resume") == "event state time=0.000000 state=shooting seq=3\nok\n"
   expect session.send("cancel") == "ok\n"
   expect session.send("status") == "ok state=idle\n"
@@ -89,7 +92,7 @@ test "a paused panorama is kept until it's resumed or canceled" {
 
 test "a retake is reported as a rejected frame" {
   var session = Session()
-  for line in [small_plan, "start", "advance 60"] { _ = session.send(line) }
+  for line in [twelve_shot_plan, "start", "advance 60"] { _ = session.send(line) }
   expect session.send("retake 3").starts_with("event frame time=60.000000 frame=3 status=rejected ")
   expect session.send("retake 3").starts_with("error frame_not_good ")
   expect session.send("advance 60").contains(" frame=12 status=good shot=3 ")
@@ -97,7 +100,7 @@ test "a retake is reported as a rejected frame" {
 
 test "a bump is reported, and so is the frame that it blurs" {
   var session = Session()
-  for line in [small_plan, "start", "advance 3"] { _ = session.send(line) }
+  for line in [twelve_shot_plan, "start", "advance 3"] { _ = session.send(line) }
   expect session.send("bump 0.5") == "event bumped time=3.000000 wobble=0.504 seq=6\nok\n"
   expect session.send("advance 1").contains(" frame=1 status=blurred shot=1 ")
 }
@@ -116,29 +119,29 @@ test "rig changes only the settings that it names" {
 
 test "a rig takes effect at the next plan" {
   var session = Session()
-  for line in [small_plan, "rig battery=3", "start"] { _ = session.send(line) }
+  for line in [twelve_shot_plan, "rig battery=3", "start"] { _ = session.send(line) }
   expect session.send("advance 60").contains("state=finished")
-  for line in [small_plan, "start"] { _ = session.send(line) }
+  for line in [twelve_shot_plan, "start"] { _ = session.send(line) }
   expect session.send("advance 60").contains("state=battery_empty")
 }
 
 test "cancel keeps the rig" {
   var session = Session()
   settings = session.send("rig battery=3")
-  for line in [small_plan, "start", "cancel"] { _ = session.send(line) }
+  for line in [twelve_shot_plan, "start", "cancel"] { _ = session.send(line) }
   expect session.send("rig") == settings
 }
 
 test "status says what the head is doing" {
   (time, activity) = each((1, "moving"), (2, "settling"), (3, "exposing"), (60, "still"))
   var session = Session()
-  for line in [small_plan, "start", "advance {time}"] { _ = session.send(line) }
+  for line in [twelve_shot_plan, "start", "advance {time}"] { _ = session.send(line) }
   expect field(session.send("status"), "head") == activity
 }
 
 test "a seed repeats a panorama, however its time is cut up" {
   var whole = Session(), sliced = Session()
-  for line in ["rig bumps=20 card_errors=20 seed=5", small_plan, "start"] {
+  for line in ["rig bumps=20 card_errors=20 seed=5", twelve_shot_plan, "start"] {
     expect whole.send(line) == sliced.send(line)
   }
 
@@ -179,11 +182,9 @@ test "an exposure that's much longer than the average gap between bumps gets its
   expect field(status, "good") == "90" and field(status, "shots") == "90"
 }
 
-const short_plan = "plan fov=120x140 overlap=10 exposures=1/100"
-
 test "events repeats what happened from a number on, with each frame's status as it was" {
   var session = Session()
-  for line in [short_plan, "start", "advance 63"] { _ = session.send(line) }
+  for line in [six_shot_plan, "start", "advance 63"] { _ = session.send(line) }
   past = session.send("events 4")
   expect past.starts_with("past frame time=2.623333 frame=0 status=saving ")
   expect past.lines()[27..] == ["past state time=16.673333 state=finished seq=31", "ok next=32"]
@@ -196,18 +197,18 @@ test "events repeats what happened from a number on, with each frame's status as
 test "plan and cancel discard the kept events, and the numbering goes on" {
   var session = Session()
   expect session.send("events 0") == "ok next=0\n"
-  for line in [short_plan, "start", "advance 63"] { _ = session.send(line) }
-  _ = session.send(each("cancel", short_plan))
+  for line in [six_shot_plan, "start", "advance 63"] { _ = session.send(line) }
+  _ = session.send(each("cancel", six_shot_plan))
   expect session.send("events 31")
     == "error events_gone those events are no longer kept, so use status and frames\n"
   expect session.send("events 32") == "ok next=32\n"
-  _ = session.send(short_plan)
+  _ = session.send(six_shot_plan)
   expect session.send("start").starts_with("event state time=0.000000 state=shooting seq=32\n")
 }
 
 test "a plan that's refused discards no events" {
   var session = Session()
-  for line in [short_plan, "start", "advance {each(3, 63)}"] { _ = session.send(line) }
+  for line in [six_shot_plan, "start", "advance {each(3, 63)}"] { _ = session.send(line) }
   before = session.send("events 0")
   expect session.send("plan fov=3x3 overlap=30 exposures=1,2,3").starts_with("error ")
   expect session.send("events 0") == before
@@ -215,16 +216,13 @@ test "a plan that's refused discards no events" {
 
 test "the 10,001st event pushes out the first" {
   var session = Session()
-  _ = session.send(short_plan)
+  _ = session.send(six_shot_plan)
   for _ in 0..10_001 { _ = session.send("bump 0") }
   expect session.send("events 0").starts_with("error events_gone ")
   past = session.send("events 1")
   expect past.lines()[0] == "past bumped time=0.000000 wobble=0.000 seq=1"
   expect past.lines()[10_000..] == ["ok next=10001"]
 }
-
-// Six directions and 18 shots.
-const bracketed_plan = "plan fov=120x140 overlap=10 exposures=1/100,1/25,1/5"
 
 // Sends the command, and checks that it begins by rejecting those frames. Returns the other lines.
 fn Session.send_and_reject(edit self, line: Str, frames: [Int]) -> List<Text> {
@@ -242,7 +240,7 @@ fn Session.send_and_reject(edit self, line: Str, frames: [Int]) -> List<Text> {
 
 test "a finished panorama retakes a direction, and can then retake it again" {
   var session = Session()
-  for line in [bracketed_plan, "start", "advance 60"] { _ = session.send(line) }
+  for line in [eighteen_shot_plan, "start", "advance 60"] { _ = session.send(line) }
   expect session.send_and_reject("retake direction=2", [6, 7, 8]) == [
     "event state time=60.000000 state=shooting seq=71",
     "event moving time=60.000000 direction=2 yaw=90.000 pitch=0.000 seq=72",
@@ -262,7 +260,7 @@ test "a finished panorama retakes a direction, and can then retake it again" {
 
 test "events repeats what a direction's retake caused" {
   var session = Session()
-  for line in [bracketed_plan, "start", "advance 60", "retake direction=2", "advance 60"] {
+  for line in [eighteen_shot_plan, "start", "advance 60", "retake direction=2", "advance 60"] {
     _ = session.send(line)
   }
 
@@ -273,7 +271,7 @@ test "events repeats what a direction's retake caused" {
 
 test "a direction can be retaken once its frames are saved, and waits for the end of the lap" {
   var session = Session()
-  for line in [bracketed_plan, "start", "advance 5"] { _ = session.send(line) }
+  for line in [eighteen_shot_plan, "start", "advance 5"] { _ = session.send(line) }
   expect session.send("frames").contains("frame=2 status=saving ")
   expect session.send("retake direction={each(0, 5)}")
     == "error direction_not_done wait until all of that direction's shots have a good frame\n"
@@ -290,7 +288,7 @@ test "a direction can be retaken once its frames are saved, and waits for the en
 
 test "a direction's retake leaves a paused head paused" {
   var session = Session()
-  for line in [bracketed_plan, "start", "advance 6", "pause"] { _ = session.send(line) }
+  for line in [eighteen_shot_plan, "start", "advance 6", "pause"] { _ = session.send(line) }
   expect session.send_and_reject("retake direction=0", [0, 1, 2]) == ["ok rejected=3"]
   events = session.send("advance 60")
   expect not events.contains("event moving ") and not events.contains("event shutter ")
@@ -302,7 +300,7 @@ test "a direction's retake leaves a paused head paused" {
 
 test "a direction's frames are rejected in order of number, and not of shot" {
   var session = Session()
-  for line in [bracketed_plan, "start", "advance 60"] { _ = session.send(line) }
+  for line in [eighteen_shot_plan, "start", "advance 60"] { _ = session.send(line) }
   expect session.send("retake 3").ends_with("\nok\n")
   expect session.send("retake direction=1").starts_with("error direction_not_done ")
   _ = session.send("advance 60")
@@ -315,7 +313,7 @@ test "a direction's frames are rejected in order of number, and not of shot" {
 
 test "a direction has to be planned and shot before it's retaken" {
   var session = Session()
-  _ = session.send(bracketed_plan)
+  _ = session.send(eighteen_shot_plan)
   expect session.send("retake direction=0").starts_with("error direction_not_done ")
   beyond = each("6", "9223372036854775807", "99999999999999999999")
   expect session.send("retake direction={beyond}").starts_with("error no_such_direction ")
@@ -325,7 +323,7 @@ test "a direction has to be planned and shot before it's retaken" {
 
 test "an app isn't told to wait for a direction once the battery is empty" {
   var session = Session()
-  for line in ["rig battery=10", bracketed_plan, "start"] { _ = session.send(line) }
+  for line in ["rig battery=10", eighteen_shot_plan, "start"] { _ = session.send(line) }
   expect session.send("retake direction=3").starts_with("error direction_not_done wait until ")
   expect session.send("advance 600").contains(" state=battery_empty ")
   expect session.send("retake direction=3")
@@ -334,7 +332,7 @@ test "an app isn't told to wait for a direction once the battery is empty" {
 
 test "a direction with one exposure still gets a count in its reply" {
   var session = Session()
-  for line in [short_plan, "start", "advance 60"] { _ = session.send(line) }
+  for line in [six_shot_plan, "start", "advance 60"] { _ = session.send(line) }
   expect session.send_and_reject("retake direction=5", [5]).last() == "ok rejected=1"
 }
 

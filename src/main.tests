@@ -3,20 +3,18 @@ import tasks
 import server/scenarios { checkpoint, close, send_sigterm, wait, write_bytes, write_bytes_until }
 
 // Both have six directions. The first has one exposure, and the second has two.
-const six_shot_plan = "plan fov=120x140 overlap=10 exposures=1/100\n"
-const twelve_shot_plan = "plan fov=120x140 overlap=10 exposures=1/100,1\n"
+pub const six_shot_plan = "plan fov=120x140 overlap=10 exposures=1/100\n"
+pub const twelve_shot_plan = "plan fov=120x140 overlap=10 exposures=1/100,1\n"
 
 // Its list of shots is more than a socket holds. Nothing is due between 3 s and the end of the
 // first exposure, at 52.613 s.
-const huge_slow_plan = "plan fov=3x3 overlap=0 exposures=50\n"
+pub const huge_slow_plan = "plan fov=3x3 overlap=0 exposures=50\n"
 
-// Each of these starts a panorama that causes far more events than a socket holds.
-const flood_at_once = "speed 0\nplan fov=5x5 overlap=30 exposures=1/100,1/50\nstart\nadvance 3600\n"
-
-const flood_in_real_time =
+// This starts a panorama whose events soon fill a socket.
+pub const flood_in_real_time =
   "speed 1000\nplan fov=10x15 overlap=30 exposures=1/100,1/50,1/25\nstart\n"
 
-fn with_server(scenario: fn()) {
+pub fn with_server(scenario: fn()) {
   scenarios.run(main, settings: ["--listen", "127.0.0.1:8090"], scenario)
 }
 
@@ -28,26 +26,19 @@ fn serve_two_clients() -> u8 {
 }
 
 // Sends text on the named connection, which stays open, and returns what arrives within a second.
-fn send(connection: Str, text: Str) -> Text {
+pub fn send(connection: Str, text: Str) -> Text {
   write_bytes(connection, text, 1s).bytes().utf8_lossy()
 }
 
 // Sends text, and returns all that arrives until the panorama is finished or a minute has passed.
-fn send_and_watch(connection: Str, text: Str) -> Text {
+pub fn send_and_watch(connection: Str, text: Str) -> Text {
   write_bytes_until(connection, text, 1m, reply => reply.bytes().contains("state=finished"))
     .bytes()
     .utf8_lossy()
 }
 
-// Sends text and closes the connection at once, without reading anything.
-fn send_and_close(connection: Str, text: Str) {
-  _ = write_bytes(connection, text, 0s)
-  close(connection)
-  wait(1s)
-}
-
 // Returns the live and the repeated events among the lines, without their first words.
-fn events_in(lines: Str) -> List<Text> {
+pub fn events_in(lines: Str) -> List<Text> {
   lines.lines().filter_map(
     line => (line.strip_prefix("event ") else line.strip_prefix("past ")).map(rest => "{rest}")
   )
@@ -199,35 +190,6 @@ test "a command acts when it's read, and its events come before its reply" with 
   })
 }
 
-test "an event isn't late because the list of shots was slow to be read" with scenarios {
-  with_server(() => {
-    _ = send("app", "{huge_slow_plan}start\nadvance 5\n")
-    _ = write_bytes("app", "shots\n", 0s)
-    wait(40s)
-    expect send("app", "").contains("ok shots=")
-    wait(10s)
-    expect send("app", "").starts_with("event frame time=52.613333 ")
-  })
-}
-
-test "an event comes when it's due, or as soon as a slow client has caught up" with scenarios {
-  with_server(() => {
-    (request, stall) = (each("shots\n", "help\n".repeat(600)), each(0s, 10s, 40s, 55s))
-    since = checkpoint()
-    _ = send("app", "{huge_slow_plan}start\n")
-    wait(5s)
-    _ = send("app", "")
-    _ = write_bytes("app", request + each("", "sta"), 0s)
-    wait(stall)
-    reply = write_bytes_until("app", "", 2m, so_far => so_far.bytes().contains("status=saving"))
-    expect reply.bytes().contains("event frame time=52.613333 ")
-
-    // The scene takes time of its own, in listening for the end of each reply.
-    late_ms = checkpoint().at - since.at - max(52_613, (5s + stall).ms())
-    expect 0 <= late_ms <= 1000
-  })
-}
-
 test "a silent client is kept while its head works, and dropped once both are idle" with scenarios {
   with_server(() => {
     _ = send("app", "plan fov=120x140 overlap=10 exposures=600\nstart\n")
@@ -307,19 +269,6 @@ test "the newest attach wins, and the old connection is told" with scenarios {
     expect_replaced("a")
     expect send("b", "advance 60\n")
       == "event settling time=1.513333 wobble=0.800 seq=3\nok time=60.000000\n"
-  })
-}
-
-test "a connection that has stopped reading loses its head, and no more of it is run"
-    with scenarios {
-  with_server(() => {
-    _ = send("a", "attach den\n{huge_slow_plan}")
-    flood = each("shots\n", "help\n".repeat(2000))
-    _ = write_bytes("a", flood + each("cancel\n", "release\n", "start\n"), 0s)
-    wait(1s)
-    expect send("b", "attach den\n") == "ok head=den new=no state=ready first=0 next=0\n"
-    expect write_bytes("a", "", 1s).is_closed()
-    expect send("c", "attach den\n") == "ok head=den new=no state=ready first=0 next=0\n"
   })
 }
 
@@ -526,167 +475,5 @@ test "an app that keeps losing its link sees what one that kept it does" (
     last = "app-{outages.size}"
     expect seen + events_in(send(last, "")) == events_in(unbroken)
     expect send(last, "frames\n") == send("reference", "frames\n")
-  })
-}
-
-test "a whole line that's sent just before closing is run, and half a line isn't" with scenarios {
-  with_server(() => {
-    (last, state) = each(("pause\n", "paused"), ("pause", "shooting"))
-    send_and_close("a", "attach den\n{flood_at_once}{last}")
-    expect send("b", "attach den\n").starts_with("ok head=den new=no state={state} ")
-  })
-}
-
-table LastLine | text: Str {
-  pause        | "pause\n"
-  resume       | "resume\r\n"
-  advance      | "advance 200\n"
-  bump         | "bump 1\n"
-  retake       | "retake 0\n"
-  listing      | "shots\n"
-  malformed    | "pause now\n"
-  quit         | "quit\n"
-  unknown      | "dance\n"
-}
-
-// These fit in one read, since a simulated reset discards what's still in the socket. Linux keeps
-// that, and test/run.stet checks that it's run.
-type LastLines = List<LastLine> where it.size <= 12
-
-test "closing without reading leaves a head just as reading everything first does" (
-  lines: LastLines,
-  has_half_line: Bool,
-  is_stalled: Bool,
-) with scenarios {
-  with_server(() => {
-    text = "speed 0\nplan fov=6x6 overlap=0 exposures=1/100\nstart\nadvance 600\n"
-      + lines.map(line => line.text).join("")
-      + if has_half_line { "cancel" } else { "" }
-    _ = send("reader", "attach reader\n{text}")
-    close("reader")
-
-    _ = write_bytes("closer", "attach closer\n{text}", 0s)
-    if is_stalled { wait(1s) }
-    close("closer")
-    wait(1s)
-
-    heads = ["reader", "closer"].map(
-      name => send("next-{name}", "attach {name}\nstatus\n").replace(name, "")
-    )
-    expect heads[0].contains(" new=no ") and heads[1] == heads[0]
-  })
-}
-
-test "a line may have 1,024 bytes and no more after a close too" with scenarios {
-  with_server(() => {
-    (size, state) = each((1024, "paused"), (1025, "shooting"), (2000, "shooting"))
-    line = "status".pad_end(size) + each("\n", "\r\n")
-    send_and_close("a", "attach den\n{huge_slow_plan}start\nshots\n{line}pause\n")
-    expect send("b", "attach den\n").starts_with("ok head=den new=no state={state} ")
-  })
-}
-
-test "a head can be named or released just before closing" with scenarios {
-  with_server(() => {
-    send_and_close(
-      "a",
-      "attach den\n{huge_slow_plan}shots\nrelease\ncancel\nattach hall\n{six_shot_plan}",
-    )
-    expect send("b", "attach den\n").starts_with("ok head=den new=yes ")
-    expect send("c", "attach hall\n").starts_with("ok head=hall new=no state=ready ")
-  })
-}
-
-test "an app that stops at a breakpoint keeps its head, and gets every event" with scenarios {
-  with_server(() => {
-    before = write_bytes("app", flood_in_real_time, 0s).bytes().utf8_lossy()
-    wait(140s)
-    events = events_in(before + send_and_watch("app", ""))
-    for number, event in events { expect event.ends_with(" seq={number}") }
-    expect events.last() == "state time=1952.623333 state=finished seq=8875"
-    expect send("app", "status\n").starts_with("ok state=finished ")
-  })
-}
-
-type Stall = Duration where 0s <= it <= 30m - 2s
-type Stalls = List<Stall> where it.size <= 3
-
-// Each of these causes more than a socket holds.
-table Flood | text: Str       | times: Size {
-  events    | "advance 200\n" | 1
-  listing   | "shots\n"       | 1
-  replies   | "help\n"        | 1000
-}
-
-test "an app that stops reading for under 30 minutes at a time gets every line" (
-  stalls: Stalls,
-  flood: Flood,
-  is_named: Bool,
-) with scenarios {
-  with_server(() => {
-    shoot = "speed 0\nplan fov=6x6 overlap=0 exposures=1/100\nstart\n"
-    request = flood.text.repeat(flood.times)
-    _ = send("reference", shoot)
-    replies = stalls.map(_ => send("reference", request))
-
-    _ = send("app", if is_named { "attach den\n{shoot}" } else { shoot })
-    for i, stall in stalls {
-      before = write_bytes("app", request, 0s).bytes().utf8_lossy()
-      wait(stall)
-      expect before + send("app", "") == replies[i]
-    }
-
-    expect send("app", "status\n").starts_with("ok state=shooting ")
-  })
-}
-
-test "an app that takes nothing for 30 minutes is dropped, and no more of it is run"
-    with scenarios {
-  with_server(() => {
-    _ = write_bytes("a", "attach den\n{huge_slow_plan}shots\ncancel\n", 0s)
-    wait(30m + 2s)
-    expect write_bytes("a", "", 1s).is_closed()
-    expect send("b", "attach den\n") == "ok head=den new=no state=ready first=0 next=0\n"
-  })
-}
-
-test "a line that's finished while the app isn't reading is run once it has caught up"
-    with scenarios {
-  with_server(() => {
-    _ = write_bytes("app", "{flood_in_real_time}sta", 0s)
-    wait(30s)
-    _ = write_bytes("app", "tus\n", 0s)
-    wait(29m)
-    expect send_and_watch("app", "").contains("\nok state=finished ")
-  })
-}
-
-test "a long stall holds up neither a takeover nor a shutdown" with scenarios {
-  with_server(() => {
-    request = each(flood_in_real_time, "help\nquit\n")
-    for name in ["den", "hall"] { _ = write_bytes(name, "attach {name}\n{request}", 0s) }
-    wait(29m)
-    expect write_bytes("new", "attach den\n", 150ms).bytes().starts_with("ok head=den new=no ")
-
-    since = checkpoint()
-    send_sigterm()
-    expect since.exit_codes() == [0]
-    expect checkpoint().at - since.at < 4000
-  })
-}
-
-test "a head that's taken from a stalled app has the events and frames of an unbroken run"
-    with scenarios {
-  with_server(() => {
-    shoot = "rig bumps=5 card_errors=5\nplan fov=10x15 overlap=30 exposures=1/100\nstart\n"
-    unbroken = send("reference", "speed 0\n{shoot}advance 3600\n")
-    frames = send("reference", "frames\n")
-
-    _ = write_bytes("a", "attach den\nspeed 10\n{shoot}{each("", "help\n".repeat(300))}", 0s)
-    wait(each(100s, 29m))
-    if each(false, true) { close("a") }
-    expect send("b", "attach den\nspeed 0\nadvance 3600\n").starts_with("ok head=den new=no ")
-    expect events_in(send("b", "events 0\n")) == events_in(unbroken)
-    expect send("b", "frames\n") == frames
   })
 }

@@ -13,6 +13,16 @@ pub fn exchange(edit session: Session, line: Str) -> Text {
 
 fn Session.send(edit self, line: Str) -> Text { exchange(edit self, line) }
 
+fn Session.send_all(edit self, lines: [Str]) {
+  for line in lines { _ = @send(line) }
+}
+
+fn session_after(lines: [Str]) -> Session {
+  var session = Session()
+  session.send_all(lines)
+  session
+}
+
 // Sends the command, and checks that it begins by rejecting those frames. Returns the other lines.
 fn Session.send_and_reject(edit self, line: Str, frames: [Int]) -> List<Text> {
   first = @journal.next
@@ -35,6 +45,8 @@ pub fn field(line: Str, name: Str) -> Text {
 pub fn number(line: Str, name: Str) -> F64 {
   field(line, name).to_float() else panic("not a number")
 }
+
+// Plans and states
 
 test "a plan lists its rows, and then its shots" {
   var session = Session()
@@ -60,29 +72,6 @@ test "a plan with too many shots is refused, and the last plan is kept" {
   before = session.send("shots")
   expect session.send("plan fov=3x3 overlap=30 exposures=1,2,3").starts_with("error too_many_shots")
   expect session.send("shots") == before
-}
-
-test "a frame is reported at each stage" {
-  var session = Session()
-  _ = session.send("plan fov=120x140 overlap=10 exposures=1/100")
-  expect session.send("start").lines() == [
-    "event state time=0.000000 state=shooting seq=0",
-    "event moving time=0.000000 direction=0 yaw=0.000 pitch=-90.000 seq=1",
-    "ok",
-  ]
-
-  shot = "shot=0 direction=0 exposure=1/100"
-  capture = "{shot} yaw=0.006 pitch=-89.999 wobble=0.014 opened=2.613333"
-  expect session.send("advance 3.7").lines() == [
-    "event settling time=1.513333 wobble=0.800 seq=2",
-    "event shutter time=2.613333 frame=0 {shot} seq=3",
-    "event frame time=2.623333 frame=0 status=saving {capture} seq=4",
-    "event moving time=2.623333 direction=1 yaw=0.000 pitch=0.000 seq=5",
-    "event frame time=3.623333 frame=0 status=good {capture} seq=6",
-    "ok time=3.700000",
-  ]
-  expect session.send("frames") == "taken frame=0 status=good {capture}\nok frames=1\n"
-  expect session.send("status").starts_with("ok state=shooting time=3.700000 head=moving ")
 }
 
 test "a panorama can be replaced once it's finished, but not while it's being shot" {
@@ -113,20 +102,13 @@ test "a paused panorama is kept until it's resumed or canceled" {
   expect session.send("status") == "ok state=idle\n"
 }
 
-test "a retake is reported as a rejected frame" {
-  var session = Session()
-  for line in [twelve_shot_plan, "start", "advance 60"] { _ = session.send(line) }
-  expect session.send("retake 3").starts_with("event frame time=60.000000 frame=3 status=rejected ")
-  expect session.send("retake 3").starts_with("error frame_not_good ")
-  expect session.send("advance 60").contains(" frame=12 status=good shot=3 ")
+test "status says what the head is doing" {
+  (time, activity) = each((1, "moving"), (2, "settling"), (3, "exposing"), (60, "still"))
+  var session = session_after([twelve_shot_plan, "start", "advance {time}"])
+  expect field(session.send("status"), "head") == activity
 }
 
-test "a bump is reported, and so is the frame that it blurs" {
-  var session = Session()
-  for line in [twelve_shot_plan, "start", "advance 3"] { _ = session.send(line) }
-  expect session.send("bump 0.5") == "event bumped time=3.000000 wobble=0.504 seq=6\nok\n"
-  expect session.send("advance 1").contains(" frame=1 status=blurred shot=1 ")
-}
+// The rig, and what it does to a panorama
 
 test "rig changes only the settings that it names" {
   var session = Session()
@@ -141,25 +123,17 @@ test "rig changes only the settings that it names" {
 }
 
 test "a rig takes effect at the next plan" {
-  var session = Session()
-  for line in [twelve_shot_plan, "rig battery=3", "start"] { _ = session.send(line) }
+  var session = session_after([twelve_shot_plan, "rig battery=3", "start"])
   expect session.send("advance 60").contains("state=finished")
-  for line in [twelve_shot_plan, "start"] { _ = session.send(line) }
+  session.send_all([twelve_shot_plan, "start"])
   expect session.send("advance 60").contains("state=battery_empty")
 }
 
 test "cancel keeps the rig" {
   var session = Session()
   settings = session.send("rig battery=3")
-  for line in [twelve_shot_plan, "start", "cancel"] { _ = session.send(line) }
+  session.send_all([twelve_shot_plan, "start", "cancel"])
   expect session.send("rig") == settings
-}
-
-test "status says what the head is doing" {
-  (time, activity) = each((1, "moving"), (2, "settling"), (3, "exposing"), (60, "still"))
-  var session = Session()
-  for line in [twelve_shot_plan, "start", "advance {time}"] { _ = session.send(line) }
-  expect field(session.send("status"), "head") == activity
 }
 
 test "a seed repeats a panorama, however its time is cut up" {
@@ -190,11 +164,8 @@ test "random bumps keep their rate, leave quiet spells, and repeat" {
 }
 
 test "an exposure that's much longer than the average gap between bumps gets its chance" {
-  var session = Session()
-  for line in ["rig bumps=10", "plan fov=53x74 overlap=25 exposures=1/4,2,15", "start"] {
-    _ = session.send(line)
-  }
-
+  var session =
+    session_after(["rig bumps=10", "plan fov=53x74 overlap=25 exposures=1/4,2,15", "start"])
   for _ in 0..212 {
     _ = session.run(:advance(1h))
     while session.run_batch() is not none {}
@@ -205,9 +176,39 @@ test "an exposure that's much longer than the average gap between bumps gets its
   expect field(status, "good") == "90" and field(status, "shots") == "90"
 }
 
-test "events repeats what happened from a number on, with each frame's status as it was" {
+// Events
+
+test "a frame is reported at each stage" {
   var session = Session()
-  for line in [six_shot_plan, "start", "advance 63"] { _ = session.send(line) }
+  _ = session.send("plan fov=120x140 overlap=10 exposures=1/100")
+  expect session.send("start").lines() == [
+    "event state time=0.000000 state=shooting seq=0",
+    "event moving time=0.000000 direction=0 yaw=0.000 pitch=-90.000 seq=1",
+    "ok",
+  ]
+
+  shot = "shot=0 direction=0 exposure=1/100"
+  capture = "{shot} yaw=0.006 pitch=-89.999 wobble=0.014 opened=2.613333"
+  expect session.send("advance 3.7").lines() == [
+    "event settling time=1.513333 wobble=0.800 seq=2",
+    "event shutter time=2.613333 frame=0 {shot} seq=3",
+    "event frame time=2.623333 frame=0 status=saving {capture} seq=4",
+    "event moving time=2.623333 direction=1 yaw=0.000 pitch=0.000 seq=5",
+    "event frame time=3.623333 frame=0 status=good {capture} seq=6",
+    "ok time=3.700000",
+  ]
+  expect session.send("frames") == "taken frame=0 status=good {capture}\nok frames=1\n"
+  expect session.send("status").starts_with("ok state=shooting time=3.700000 head=moving ")
+}
+
+test "a bump is reported, and so is the frame that it blurs" {
+  var session = session_after([twelve_shot_plan, "start", "advance 3"])
+  expect session.send("bump 0.5") == "event bumped time=3.000000 wobble=0.504 seq=6\nok\n"
+  expect session.send("advance 1").contains(" frame=1 status=blurred shot=1 ")
+}
+
+test "events repeats what happened from a number on, with each frame's status as it was" {
+  var session = session_after([six_shot_plan, "start", "advance 63"])
   past = session.send("events 4")
   expect past.starts_with("past frame time=2.623333 frame=0 status=saving ")
   expect past.lines()[27..] == ["past state time=16.673333 state=finished seq=31", "ok next=32"]
@@ -217,10 +218,18 @@ test "events repeats what happened from a number on, with each frame's status as
   expect session.send("events 4") == past
 }
 
+test "events repeats what a direction's retake caused" {
+  var session =
+    session_after([eighteen_shot_plan, "start", "advance 60", "retake direction=2", "advance 60"])
+  events =
+    session.send("retake direction=2").trim_suffix("ok rejected=3\n").replace("event ", "past ")
+  expect session.send("events 84") == events + "ok next=89\n"
+}
+
 test "plan and cancel discard the kept events, and the numbering goes on" {
   var session = Session()
   expect session.send("events 0") == "ok next=0\n"
-  for line in [six_shot_plan, "start", "advance 63"] { _ = session.send(line) }
+  session.send_all([six_shot_plan, "start", "advance 63"])
   _ = session.send(each("cancel", six_shot_plan))
   expect session.send("events 31")
     == "error events_gone those events are no longer kept, so use status and frames\n"
@@ -230,8 +239,7 @@ test "plan and cancel discard the kept events, and the numbering goes on" {
 }
 
 test "a plan that's refused discards no events" {
-  var session = Session()
-  for line in [six_shot_plan, "start", "advance {each(3, 63)}"] { _ = session.send(line) }
+  var session = session_after([six_shot_plan, "start", "advance {each(3, 63)}"])
   before = session.send("events 0")
   expect session.send("plan fov=3x3 overlap=30 exposures=1,2,3").starts_with("error ")
   expect session.send("events 0") == before
@@ -247,9 +255,17 @@ test "the 10,001st event pushes out the first" {
   expect past.lines()[10_000..] == ["ok next=10001"]
 }
 
+// Retakes
+
+test "a retake is reported as a rejected frame" {
+  var session = session_after([twelve_shot_plan, "start", "advance 60"])
+  expect session.send("retake 3").starts_with("event frame time=60.000000 frame=3 status=rejected ")
+  expect session.send("retake 3").starts_with("error frame_not_good ")
+  expect session.send("advance 60").contains(" frame=12 status=good shot=3 ")
+}
+
 test "a finished panorama retakes a direction, and can then retake it again" {
-  var session = Session()
-  for line in [eighteen_shot_plan, "start", "advance 60"] { _ = session.send(line) }
+  var session = session_after([eighteen_shot_plan, "start", "advance 60"])
   expect session.send_and_reject("retake direction=2", [6, 7, 8]) == [
     "event state time=60.000000 state=shooting seq=71",
     "event moving time=60.000000 direction=2 yaw=90.000 pitch=0.000 seq=72",
@@ -267,20 +283,8 @@ test "a finished panorama retakes a direction, and can then retake it again" {
   ]
 }
 
-test "events repeats what a direction's retake caused" {
-  var session = Session()
-  for line in [eighteen_shot_plan, "start", "advance 60", "retake direction=2", "advance 60"] {
-    _ = session.send(line)
-  }
-
-  events =
-    session.send("retake direction=2").trim_suffix("ok rejected=3\n").replace("event ", "past ")
-  expect session.send("events 84") == events + "ok next=89\n"
-}
-
 test "a direction can be retaken once its frames are saved, and waits for the end of the lap" {
-  var session = Session()
-  for line in [eighteen_shot_plan, "start", "advance 5"] { _ = session.send(line) }
+  var session = session_after([eighteen_shot_plan, "start", "advance 5"])
   expect session.send("frames").contains("frame=2 status=saving ")
   expect session.send("retake direction={each(0, 5)}")
     == "error direction_not_done wait until all of that direction's shots have a good frame\n"
@@ -296,8 +300,7 @@ test "a direction can be retaken once its frames are saved, and waits for the en
 }
 
 test "a direction's retake leaves a paused head paused" {
-  var session = Session()
-  for line in [eighteen_shot_plan, "start", "advance 6", "pause"] { _ = session.send(line) }
+  var session = session_after([eighteen_shot_plan, "start", "advance 6", "pause"])
   expect session.send_and_reject("retake direction=0", [0, 1, 2]) == ["ok rejected=3"]
   events = session.send("advance 60")
   expect not events.contains("event moving ") and not events.contains("event shutter ")
@@ -308,8 +311,7 @@ test "a direction's retake leaves a paused head paused" {
 }
 
 test "a direction's frames are rejected in order of number, and not of shot" {
-  var session = Session()
-  for line in [eighteen_shot_plan, "start", "advance 60"] { _ = session.send(line) }
+  var session = session_after([eighteen_shot_plan, "start", "advance 60"])
   expect session.send("retake 3").ends_with("\nok\n")
   expect session.send("retake direction=1").starts_with("error direction_not_done ")
   _ = session.send("advance 60")
@@ -331,8 +333,7 @@ test "a direction has to be planned and shot before it's retaken" {
 }
 
 test "an app isn't told to wait for a direction once the battery is empty" {
-  var session = Session()
-  for line in ["rig battery=10", eighteen_shot_plan, "start"] { _ = session.send(line) }
+  var session = session_after(["rig battery=10", eighteen_shot_plan, "start"])
   expect session.send("retake direction=3").starts_with("error direction_not_done wait until ")
   expect session.send("advance 600").contains(" state=battery_empty ")
   expect session.send("retake direction=3")
@@ -340,7 +341,6 @@ test "an app isn't told to wait for a direction once the battery is empty" {
 }
 
 test "a direction with one exposure still gets a count in its reply" {
-  var session = Session()
-  for line in [six_shot_plan, "start", "advance 60"] { _ = session.send(line) }
+  var session = session_after([six_shot_plan, "start", "advance 60"])
   expect session.send_and_reject("retake direction=5", [5]).last() == "ok rejected=1"
 }

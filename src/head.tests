@@ -290,18 +290,6 @@ fn Head.bumps_in(edit self, time: Duration) -> Int {
 // Random bumps blur every frame of this plan, so the head keeps shooting.
 fn slow_plan() -> Plan { plan_with([Exposure { label: "600", time: 10m }]) }
 
-test "pausing every few seconds doesn't make bumps rarer" {
-  var head = Head(slow_plan(), Rig { bumps: 10 }), bumps = 0
-  head.start()
-  while head.now < 1h {
-    bumps += head.bumps_in(3s)
-    head.pause()
-    head.resume()
-  }
-
-  expect 540 <= bumps <= 660
-}
-
 test "bumps come at the rig's rate, however the shooting is cut into pauses or panoramas" {
   (rate, stretch, is_new_panorama) = (each(1, 6, 60), each(1s, 20s, 3m), each(false, true))
   planned = slow_plan()

@@ -77,14 +77,6 @@ test "an attach or a release that's refused touches no one" with scenarios {
   })
 }
 
-test "a refused attach or release says whether the head has a name" with scenarios {
-  with_server(() => {
-    expect send("app", "release\n") == "error wrong_state the head has no name\n"
-    expect send("app", "attach hall\n").starts_with("ok ")
-    expect send("app", "attach porch\n") == "error wrong_state the head already has a name\n"
-  })
-}
-
 test "in any state, attach and release only blame the state if the name isn't the cause"
     with scenarios {
   with_server(() => {

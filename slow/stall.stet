@@ -4,21 +4,16 @@
 //     PROGRAM=tmp/main PORT=9000 stet run slow/stall.stet
 import exec
 import net
-import settings
 import tasks
+import ../test/server
 
 fn main() {
-  program = Env.get("PROGRAM") else panic("PROGRAM isn't set")
-  port = settings.port("PORT") else panic("PORT isn't set")
-  command = exec.any_program(program, ["--listen", "127.0.0.1:{port}"])
-  :started(server) = exec.start(command, exec.Start { output: :pipe, error: :inherit })
-    else panic("the server didn't start")
-  if Exec.stream(server, :output)?.next() is none { panic("the server didn't start") }
+  (process, port) = server.start()
 
   // The shortest runs fit in the client's socket, and the longest hold up the server. In between,
   // the server is done while its own socket still has their end.
   tasks.each_index(40, i => stall(port, 100 * (i / 2 + 1), i % 2 == 0))
-  _ = exec.stop(server, :term, 10s)
+  _ = exec.stop(process, :term, 10s)
 }
 
 // Ends with `quit`, or else by closing its sending side, and only reads long after that.

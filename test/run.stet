@@ -1,18 +1,12 @@
 // Checks the built server for what a simulation can't show: real sockets, speed and memory.
-// It runs with the program's path in PROGRAM and a free port in PORT.
 import exec
 import net
-import settings
 import tasks
 import unix
+import ./server
 
 fn main() {
-  program = Env.get("PROGRAM") else panic("PROGRAM isn't set")
-  port = settings.port("PORT") else panic("PORT isn't set")
-  command = exec.any_program(program, ["--listen", "127.0.0.1:{port}"])
-  :started(server) = exec.start(command, exec.Start { output: :pipe, error: :inherit })
-    else panic("the server didn't start")
-  if Exec.stream(server, :output)?.next() is none { panic("the server didn't start") }
+  (process, port) = server.start()
 
   shoot_the_largest_panorama(port)
   tasks.each_index(20, seed => shoot_in_real_time(port, seed))
@@ -27,7 +21,7 @@ fn main() {
   leave_busy_heads_alone(port)
 
   // On Windows, :term is a kill.
-  stopped = exec.stop(server, :term, 10s)
+  stopped = exec.stop(process, :term, 10s)
   if stopped is not :exited(0) and Process.system() is not :windows {
     panic("the server didn't stop cleanly")
   }

@@ -146,6 +146,20 @@ test "a fraction that's refused is told something that's wrong with it" {
   }
 }
 
+test "a malformed fraction is told to use whole numbers" {
+  exposure = each("1/2/3", "1/", "/2", "-1/-2", "-0/-2", "-1/-0", "-99999999999999999999/2")
+  expect parse("plan fov=120x140 overlap=10 exposures={exposure}") fails :bad_argument(
+    "a fraction takes whole numbers above 0, such as 2/5"
+  )
+}
+
+test "any other exposure that's refused is told the range" {
+  exposure = each("-1/2", "abc", "1/-2", "1/0", "99999999999999999999/2", "2/99999999999999999999")
+  expect parse("plan fov=120x140 overlap=10 exposures={exposure}") fails :bad_argument(
+    "an exposure is from 0.000001 to 600 seconds, such as 1/60 or 0.5"
+  )
+}
+
 test "an exposure padded with zeros can't swell every frame's line" {
   padded = "0".repeat(900) + "1"
   expect parse(plan_with("exposures={padded}")) fails :bad_argument(

@@ -102,6 +102,35 @@ test "a paused panorama is kept until it's resumed or canceled" {
   expect session.send("status") == "ok state=idle\n"
 }
 
+test "a panorama whose last frame is saved during a pause finishes as it's resumed" {
+  var session = session_after([six_shot_plan, "start", "advance 16", "pause", "advance 44"])
+  status = session.send("status")
+  expect field(status, "state") == "paused" and status.contains(" buffered=0 good=6 ")
+  expect session.send("resume").lines() == [
+    "event state time=60.000000 state=shooting seq=32",
+    "event state time=60.000000 state=finished seq=33",
+    "ok",
+  ]
+}
+
+test "a panorama that has used up its battery can't be resumed, but can be replaced" {
+  var session = session_after(["rig battery=2", six_shot_plan, "start"])
+  expect session.send("advance 60")
+    .ends_with("event state time=6.233333 state=battery_empty seq=11\nok time=60.000000\n")
+  expect session.send("resume").starts_with("error wrong_state ")
+
+  session.send_all(["rig battery=6", six_shot_plan, "start"])
+  expect session.send("advance 60")
+    .ends_with("event state time=16.673333 state=finished seq=43\nok time=60.000000\n")
+}
+
+test "with no plan, cancel is accepted, and the commands that need one are refused" {
+  var session = Session()
+  expect session.send("cancel") == "ok\n"
+  expect session.send(each("bump 1", "advance 1", "frames", "retake 0"))
+    == "error no_plan send plan first\n"
+}
+
 test "status says what the head is doing" {
   (time, activity) = each((1, "moving"), (2, "settling"), (3, "exposing"), (60, "still"))
   var session = session_after([twelve_shot_plan, "start", "advance {time}"])
@@ -205,6 +234,18 @@ test "a bump is reported, and so is the frame that it blurs" {
   var session = session_after([twelve_shot_plan, "start", "advance 3"])
   expect session.send("bump 0.5") == "event bumped time=3.000000 wobble=0.504 seq=6\nok\n"
   expect session.send("advance 1").contains(" frame=1 status=blurred shot=1 ")
+}
+
+test "a bump before the start is reported, and its wobble delays the first shutter" {
+  var session = session_after([six_shot_plan])
+  expect session.send("bump 1") == "event bumped time=0.000000 wobble=1.000 seq=0\nok\n"
+  status = session.send("status")
+  expect field(status, "state") == "ready" and field(status, "head") == "settling"
+
+  _ = session.send("start")
+  expect session.send("advance 3").starts_with(
+    "event settling time=1.513333 wobble=1.800 seq=3\nevent shutter time=2.813333 frame=0 "
+  )
 }
 
 test "events repeats what happened from a number on, with each frame's status as it was" {

@@ -11,6 +11,7 @@ fn main() {
   shoot_the_largest_panorama(port)
   tasks.each_index(20, seed => shoot_in_real_time(port, seed))
   take_over_from_a_stalled_client(port)
+  close_the_sending_side(port)
 
   // Other systems may discard a link's unread input when it's reset.
   if Process.system() is :linux {
@@ -101,6 +102,23 @@ fn take_over_from_a_stalled_client(port: net.Port) {
   if past.lines().size != 10_001 { panic("10,000 events weren't kept") }
   _ = exchange(client, "release\n", "ok\n")
   _ = check_frames(client, 20_000)
+}
+
+// The half line at the end isn't run, and there's no goodbye.
+fn close_the_sending_side(port: net.Port) {
+  client = net.connect("127.0.0.1", port)
+  client.add("attach den\nplan fov=120x140 overlap=10 exposures=1/100\ncancel")
+  Net.shutdown(client)
+  var received = List<u8>()
+  while client.next() is some(bytes) { received.extend(bytes) }
+  if last_line(received) != "ok rows=3 directions=6 shots=6\n" { panic("the last line is wrong") }
+
+  next = net.connect("127.0.0.1", port)
+  if exchange(next, "attach den\n", "\n") != "ok head=den new=no state=ready first=0 next=0\n" {
+    panic("the head wasn't left as it was")
+  }
+
+  _ = exchange(next, "release\n", "ok\n")
 }
 
 // Each client closes with events unread, which resets its link as the next ones are being sent.

@@ -21,6 +21,29 @@ test "a bad argument is refused, and an unknown command closes the connection" w
   })
 }
 
+test "tabs around a command are ignored, but capitals aren't" with scenarios {
+  with_server(() => {
+    expect send("app", "speed 0\n\tstatus\t\n") == "ok\nok state=idle\n"
+    reply = write_bytes("app", "STATUS\n", 1s)
+    expect reply.bytes() == "error unknown_command try help\n" and reply.is_closed()
+  })
+}
+
+test "a rig with a bad setting is told of the first in the rig's order, and changes nothing"
+    with scenarios {
+  with_server(() => {
+    _ = send("app", "speed 0\n")
+    for line in ["rig battery=3 slack=9\n", "rig seed=x slack=9\n"] {
+      expect send("app", line)
+        == "error bad_argument slack is 0 to 5 degrees, with up to 3 decimals\n"
+    }
+
+    expect send("app", "rig slack\n") == "error bad_argument slack needs =VALUE\n"
+    settings = send("app", "rig\n")
+    expect settings.contains(" slack=0.400 ") and settings.contains(" battery=50000 ")
+  })
+}
+
 test "help gives both forms of retake, and a malformed one is refused even with no plan"
     with scenarios {
   with_server(() => {

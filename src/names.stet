@@ -12,7 +12,7 @@ const max_time_alone = 30m
 const keeper_interval = 1s
 
 pub shared port Names = Roster {
-  new_client,
+  new_operator,
   name_of,
   holder,
   is_replaced,
@@ -23,44 +23,45 @@ pub shared port Names = Roster {
   adopt,
 }
 
-// A task that panics loses the head that it holds, and the cleanup then frees the name.
-pub unique type Client { number: Int } cleanup Names.leave(number)
+// A task that can hold a head, which is either a connection's task or a keeper. One that panics
+// loses the head that it holds, and the cleanup then frees the name.
+pub unique type Operator { number: Int } cleanup Names.leave(number)
 
-pub fn Client.new() -> Client { Client { number: Names.new_client() } }
+pub fn Operator.new() -> Operator { Operator { number: Names.new_operator() } }
 
-pub fn Client.has_name(self) -> Bool { Names.name_of(@number) is not none }
+pub fn Operator.has_name(self) -> Bool { Names.name_of(@number) is not none }
 
 // This is woken whenever `is_replaced` may have changed.
-pub fn Client.news(self) -> tasks.Notify { roster.news_for(@number) }
+pub fn Operator.news(self) -> tasks.Notify { roster.news_for(@number) }
 
-pub fn Client.is_replaced(self) -> Bool { Names.is_replaced(@number) }
+pub fn Operator.is_replaced(self) -> Bool { Names.is_replaced(@number) }
 
 // Returns false if the time runs out first, or the task is canceled.
-pub fn Client.wait_until_replaced(self, timeout: Duration) -> Bool {
+pub fn Operator.wait_until_replaced(self, timeout: Duration) -> Bool {
   @news().wait_until(timeout, () => @is_replaced())
 }
 
 pub type Attachment = named_own | took_over | canceled
 
-// Gives `head` the name, or swaps it for the head that has the name once that's handed over.
-pub fn Client.attach(self, name: Name, edit head: Simulator) -> Attachment fails Refusal {
+// Gives `simulator` the name, or swaps it for the one that has the name once that's handed over.
+pub fn Operator.attach(self, name: Name, edit simulator: Simulator) -> Attachment fails Refusal {
   if @has_name() { fail Refusal.already_named }
-  if not head.session.is_idle() { fail Refusal.wrong_state }
+  if not simulator.session.is_idle() { fail Refusal.wrong_state }
   Names.join(@number, name)
   if not @news().wait_until(() => Names.holder(name) == @number) { return :canceled }
-  head = Names.collect(@number) else return :named_own
+  simulator = Names.collect(@number) else return :named_own
   :took_over
 }
 
-pub fn Client.release(self) fails Refusal {
+pub fn Operator.release(self) fails Refusal {
   if not @has_name() { fail Refusal.not_named }
   Names.leave(@number)
 }
 
 // Leaves a named head for its next holder. An unnamed one ends here.
-pub fn Client.hand_over(self, take head: Simulator) {
+pub fn Operator.hand_over(self, take simulator: Simulator) {
   if not @has_name() { return }
-  Names.park(@number, head)
+  Names.park(@number, simulator)
   Names.leave(@number)
 }
 
@@ -74,20 +75,20 @@ pub fn keep_lone_heads(limits: tasks.Limits) {
   )
 }
 
-fn new_keeper() -> Client? {
-  keeper = Client()
+fn new_keeper() -> Operator? {
+  keeper = Operator()
   if Names.adopt(keeper.number) { keeper } else { none }
 }
 
 // The head is forgotten unless it's wanted in time.
-fn keep(keeper: Client) {
-  var head = Names.collect(keeper.number) else panic("a head that's left alone is parked")
+fn keep(keeper: Operator) {
+  var simulator = Names.collect(keeper.number) else panic("a head that's left alone is parked")
   tasks.limit_waits(max_time_alone, () => {
-    while head.catch_up(Clock.monotonic()) and not tasks.is_canceled() {
-      wait = if head.next_step_at() is none { forever } else { keeper_interval }
+    while simulator.catch_up(Clock.monotonic()) and not tasks.is_canceled() {
+      wait = if simulator.next_step_at() is none { forever } else { keeper_interval }
       if keeper.wait_until_replaced(wait) { break }
     }
   })
 
-  if keeper.is_replaced() { keeper.hand_over(head) }
+  if keeper.is_replaced() { keeper.hand_over(simulator) }
 }

@@ -1,42 +1,42 @@
-fn head_with_seed(seed: Int) -> Simulator {
-  var head = Simulator(Clock.monotonic())
-  _ = head.session.run(:rig([:seed(seed)]))
-  head
+fn simulator_with_seed(seed: Int) -> Simulator {
+  var simulator = Simulator(Clock.monotonic())
+  _ = simulator.session.run(:rig([:seed(seed)]))
+  simulator
 }
 
 fn has_seed(take collected: Simulator?, seed: Int) -> Bool {
-  var head = take collected else return false
-  head.session.run(:rig([])).ends_with(" seed={seed}\n")
+  var simulator = take collected else return false
+  simulator.session.run(:rig([])).ends_with(" seed={seed}\n")
 }
 
-test "a head passes down its line, and each holder but the last is replaced" {
+test "a head passes down its queue, and each holder but the last is replaced" {
   var roster = Roster()
-  for client in 1..=3 { roster.join(client, "den") }
+  for operator in 1..=3 { roster.join(operator, "den") }
   expect roster.collect(1) is none
 
-  for client in 1..=2 {
-    expect roster.is_replaced(client) and not roster.is_replaced(client + 1)
-    roster.park(client, head_with_seed(client))
-    expect roster.collect(client + 1) is none
-    roster.leave(client)
-    expect has_seed(roster.collect(client + 1), client)
+  for operator in 1..=2 {
+    expect roster.is_replaced(operator) and not roster.is_replaced(operator + 1)
+    roster.park(operator, simulator_with_seed(operator))
+    expect roster.collect(operator + 1) is none
+    roster.leave(operator)
+    expect has_seed(roster.collect(operator + 1), operator)
   }
 
   expect roster.holder("den") == 3 and not roster.is_replaced(3)
 }
 
-test "a client that gives up waiting doesn't leave its own head under the name" {
+test "an operator that gives up waiting doesn't leave its own head under the name" {
   var roster = Roster()
-  for client in 1..=3 { roster.join(client, "den") }
-  roster.park(2, head_with_seed(2))
-  roster.park(1, head_with_seed(1))
+  for operator in 1..=3 { roster.join(operator, "den") }
+  roster.park(2, simulator_with_seed(2))
+  roster.park(1, simulator_with_seed(1))
   roster.leave(1)
-  roster.park(2, head_with_seed(2))
+  roster.park(2, simulator_with_seed(2))
   roster.leave(2)
   expect has_seed(roster.collect(3), 1)
 }
 
-test "a client has one name at a time" {
+test "an operator has one name at a time" {
   var roster = Roster()
   roster.join(1, "den")
   expect roster.join(1, each("den", "hall")) fails :already_named
@@ -47,8 +47,8 @@ test "a client has one name at a time" {
 
 test "a parked head keeps its place among the 64, and one that's taken away frees it" {
   var roster = Roster()
-  for client in 1..=64 { roster.join(client, "h{client}") }
-  roster.park(1, head_with_seed(1))
+  for operator in 1..=64 { roster.join(operator, "h{operator}") }
+  roster.park(1, simulator_with_seed(1))
   roster.leave(1)
   expect roster.join(65, "extra") fails :too_many_heads
 

@@ -2,7 +2,7 @@
 // clock.
 import ./album
 import ./command { Command, Speed }
-import ./head { Event, Head }
+import ./head { Event, Head, is_held, rejects_direction }
 import ./journal { Journal }
 import ./plan
 import ./refusal { Refusal }
@@ -20,7 +20,7 @@ pub type Session {
   journal: Journal = Journal(),
 }
   // No order of commands leaves the head shooting with nothing due, or ahead of the clock.
-  claim if @head is some(running) { not running.is_stalled() and running.now <= @clock }
+  claim if @head is some(head) { not head.is_stalled() and head.now <= @clock }
 
   // Without a command, the panorama keeps its plan, its frames and any pause.
   claim every method except [run, try_to_run, planned_head] { carries_on(old @head, @head, none) }
@@ -41,7 +41,7 @@ spec fn carries_on(before: Head?, after: Head?, request: Command?) -> Bool {
     and now.rig == was.rig
     and (request is some(:retake(_) | :retake_direction(_))
       or album.keeps_frames(was.album, now.album))
-    and (request is some(:resume) or was.state is not :paused or head.is_held(was, now))
+    and (request is some(:resume) or was.state is not :paused or is_held(was, now))
 }
 
 pub fn Session.new() -> Session { Session {} }
@@ -61,7 +61,7 @@ pub fn Session.run(edit self, request: Command) -> Text {
   }
 
   claim if request is :retake_direction(direction) and Session.try_to_run returned _ {
-    old @head is some(was) and @head is some(now) and head.rejects_direction(was, now, direction)
+    old @head is some(was) and @head is some(now) and rejects_direction(was, now, direction)
   }
 
   // The head shoots with the lens, overlap, exposures and rig that the client asked for.
@@ -110,7 +110,7 @@ pub fn Session.run(edit self, request: Command) -> Text {
   }
 
   claim if request is :pause and Session.try_to_run returned _ {
-    old @head is some(was) and @head is some(now) and head.is_held(was, now)
+    old @head is some(was) and @head is some(now) and is_held(was, now)
   }
 
   claim if request is :retake(number) {
@@ -184,11 +184,7 @@ pub fn Session.progress(self) -> Text {
 // Kept events all belong to the current plan, so they're written just as they were at the time.
 fn Session.past_events(self, from: Int) -> Text fails Refusal {
   events = @journal.since(from)
-  lines = if @head is some(running) {
-    report.events("past", running.plan, events, from)
-  } else {
-    ""
-  }
+  lines = if @head is some(head) { report.events("past", head.plan, events, from) } else { "" }
 
   lines + "ok next={@journal.next}\n"
 }
@@ -197,7 +193,7 @@ fn Session.past_events(self, from: Int) -> Text fails Refusal {
 pub fn Session.pass_time(edit self, elapsed: Duration) {
   require elapsed >= 0s
 
-  if @head is some(running) and running.state is not :ready { @clock += elapsed * @speed }
+  if @head is some(head) and head.state is not :ready { @clock += elapsed * @speed }
 }
 
 // Returns the real time until the head does something, or none if it's waiting for a command.
@@ -229,16 +225,16 @@ pub fn Session.run_batch(edit self) -> List<Event>? {
     last Head.take_events returned taken and taken == (result else [])
   }
 
-  edit running = @head else return none
-  spec before = running
+  edit head = @head else return none
+  spec before = head
   var steps = 0
-  while steps < batch_size and running.step(@clock) {
-    invariant carries_on(before, running, none) and running.now <= @clock
+  while steps < batch_size and head.step(@clock) {
+    invariant carries_on(before, head, none) and head.now <= @clock
 
     steps += 1
   }
 
-  events = running.take_events()
+  events = head.take_events()
   if steps == 0 and events.is_empty() { return none }
   @journal.record(events)
   events

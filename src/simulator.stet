@@ -1,5 +1,5 @@
-// A session that runs in real time. Its clock goes with it when it passes to another task, so no
-// time is lost or counted twice.
+// A session that runs in real time, which is all that a client knows as its head. Its clock goes
+// with it when it passes to another task, so no time is lost or counted twice.
 import tasks
 import ./session { Session }
 

@@ -3,7 +3,7 @@ import net
 import tasks
 import server/listener
 import ./command
-import ./names { Client }
+import ./names { Operator }
 import ./refusal { Refusal }
 import ./report
 import ./simulator { Simulator }
@@ -31,14 +31,14 @@ pub const options: listener.Options = listener.Options {
 type Replaced {}
 
 pub fn handle_connection(edit connection: listener.Connection) fails listener.EndReason {
-  client = Client()
-  var head = Simulator(Clock.monotonic())
+  operator = Operator()
+  var simulator = Simulator(Clock.monotonic())
   tasks.cancel_when(
-    () => converse(edit connection, client, edit head),
-    () => if client.wait_until_replaced(forever) { _ = tasks.sleep(time_to_finish_sending) },
+    () => converse(edit connection, operator, edit simulator),
+    () => if operator.wait_until_replaced(forever) { _ = tasks.sleep(time_to_finish_sending) },
   ) catch ending {
-    is_replaced = client.is_replaced()
-    client.hand_over(head)
+    is_replaced = operator.is_replaced()
+    operator.hand_over(simulator)
 
     // A send that was aborted may have left half a line, which nothing can follow.
     if ending is listener.EndReason(reason) and (reason is :aborted or not is_replaced) {
@@ -53,7 +53,7 @@ pub fn handle_connection(edit connection: listener.Connection) fails listener.En
     })
   }
 
-  client.hand_over(head)
+  operator.hand_over(simulator)
   finish_sending(edit connection)
 }
 
@@ -78,24 +78,28 @@ fn wait_until_delivered(connection: listener.Connection) {
   }
 }
 
-fn converse(edit connection: listener.Connection, client: Client, edit head: Simulator) {
+fn converse(edit connection: listener.Connection, operator: Operator, edit simulator: Simulator) {
   loop {
-    line = wait_for_line(edit connection, client, edit head) catch :aborted {
+    line = wait_for_line(edit connection, operator, edit simulator) catch :aborted {
       if not has_hung_up(connection) { fail listener.EndReason.aborted }
-      return run_last_lines(edit connection, client, edit head)
+      return run_last_lines(edit connection, operator, edit simulator)
     }
 
-    if take_turn(edit connection, client, edit head, line else "") is :close { return }
+    if take_turn(edit connection, operator, edit simulator, line else "") is :close { return }
   }
 }
 
 // Runs the whole lines that a client sent before it hung up. The listener won't read from a broken
 // link, so they're taken from its buffer, and then straight from the socket.
-fn run_last_lines(edit connection: listener.Connection, client: Client, edit head: Simulator) {
+fn run_last_lines(
+  edit connection: listener.Connection,
+  operator: Operator,
+  edit simulator: Simulator,
+) {
   var input = copy connection.buffered()
   while take_last_line(connection, edit input) is some(line) {
-    if not tasks.yield_now() { give_up(client) }
-    if take_turn(edit connection, client, edit head, line) is :close { break }
+    if not tasks.yield_now() { cut_off(operator) }
+    if take_turn(edit connection, operator, edit simulator, line) is :close { break }
   }
 }
 
@@ -118,40 +122,40 @@ fn take_last_line(connection: listener.Connection, edit input: List<u8>) -> Text
 // Brings the head up to date, and then runs the line unless it's blank.
 fn take_turn(
   edit connection: listener.Connection,
-  client: Client,
-  edit head: Simulator,
+  operator: Operator,
+  edit simulator: Simulator,
   line: Str,
 ) -> Next {
   // A command acts at the moment it's read, so whatever was due by then happens first.
-  head.sync(Clock.monotonic())
-  send_events(edit connection, client, edit head)
+  simulator.sync(Clock.monotonic())
+  send_events(edit connection, operator, edit simulator)
 
   // Nothing waits between this test and the command, so no attach can come between them.
-  if client.is_replaced() { fail Replaced {} }
-  if line.is_blank() { :carry_on } else { answer(edit connection, client, edit head, line) }
+  if operator.is_replaced() { fail Replaced {} }
+  if line.is_blank() { :carry_on } else { answer(edit connection, operator, edit simulator, line) }
 }
 
 // Returns none if the head's next step, more of a line or a newer connection comes before a whole
 // line does.
 fn wait_for_line(
   edit connection: listener.Connection,
-  client: Client,
-  edit head: Simulator,
+  operator: Operator,
+  edit simulator: Simulator,
 ) -> Text? {
-  next_step_at = head.next_step_at()
+  next_step_at = simulator.next_step_at()
   connection.mark_idle()  // A shutdown doesn't wait for a connection that is between requests.
 
   // `read_line` would miss a step or an attach, and time half a line anew. It does any other
   // waiting, since only that lets a full server drop a client that has never spoken.
-  needs_own_wait = next_step_at is not none or client.has_name() or connection.buffered_size() > 0
+  needs_own_wait = next_step_at is not none or operator.has_name() or connection.buffered_size() > 0
   if needs_own_wait and not has_line(connection.buffered()) {
     // A slow client makes this take a while, so the clock is read after it.
-    keep_ready_for_takeover(client, edit head, () => connection.flush())
+    keep_ready_for_takeover(operator, edit simulator, () => connection.flush())
     wait = if next_step_at is some(due) { due - Clock.monotonic() } else { options.idle_timeout }
     outcome = connection.wait_for_more_input_or(
-      client.news(),
+      operator.news(),
       max(wait, shortest_wait),
-      () => client.is_replaced(),
+      () => operator.is_replaced(),
     )
     if outcome is :timed_out and next_step_at is none { fail listener.EndReason.idle }
     if not has_line(connection.buffered()) { return none }
@@ -167,56 +171,65 @@ type Next = carry_on | close
 
 fn answer(
   edit connection: listener.Connection,
-  client: Client,
-  edit head: Simulator,
+  operator: Operator,
+  edit simulator: Simulator,
   line: Str,
 ) -> Next {
   request = command.parse_request(line) catch error {
     match error {
       :bad_argument(reason) => {
-        send(edit connection, client, edit head, "error bad_argument {reason}\n")
+        send(edit connection, operator, edit simulator, "error bad_argument {reason}\n")
         return :carry_on
       }
       // The client may be speaking some other protocol, so nothing more of its input is run.
       :unknown_command => {
-        send(edit connection, client, edit head, "error unknown_command try help\n")
+        send(edit connection, operator, edit simulator, "error unknown_command try help\n")
         return :close
       }
     }
   }
 
-  reply = run(client, edit head, request) catch Refusal(reason) { report.error(reason) }
-  send_events(edit connection, client, edit head)
-  send(edit connection, client, edit head, reply)
+  reply = run(operator, edit simulator, request) catch Refusal(reason) { report.error(reason) }
+  send_events(edit connection, operator, edit simulator)
+  send(edit connection, operator, edit simulator, reply)
   if request is :run(:quit) { :close } else { :carry_on }
 }
 
-fn run(client: Client, edit head: Simulator, request: command.Request) -> Text {
+fn run(operator: Operator, edit simulator: Simulator, request: command.Request) -> Text {
   match request {
     :attach(name) => {
-      attachment = client.attach(name, edit head)
-      if attachment is :canceled or not head.catch_up(Clock.monotonic()) { give_up(client) }
+      attachment = operator.attach(name, edit simulator)
+      if attachment is :canceled or not simulator.catch_up(Clock.monotonic()) { cut_off(operator) }
       is_new = if attachment is :named_own { "yes" } else { "no" }
-      "ok head={name} new={is_new} {head.session.progress()}\n"
+      "ok head={name} new={is_new} {simulator.session.progress()}\n"
     }
     :release => {
-      client.release()
+      operator.release()
       "ok\n"
     }
-    :run(order) => head.session.run(order)
+    :run(order) => simulator.session.run(order)
   }
 }
 
-fn send_events(edit connection: listener.Connection, client: Client, edit head: Simulator) {
-  while head.session.next_events() is some(lines) {
-    send(edit connection, client, edit head, lines)
-    if not tasks.yield_now() or client.is_replaced() { give_up(client) }
+fn send_events(
+  edit connection: listener.Connection,
+  operator: Operator,
+  edit simulator: Simulator,
+) {
+  while simulator.session.next_events() is some(lines) {
+    send(edit connection, operator, edit simulator, lines)
+    if not tasks.yield_now() or operator.is_replaced() { cut_off(operator) }
   }
 }
 
 // Sends nothing to a client that has hung up, whose last commands still have to be run.
-fn send(edit connection: listener.Connection, client: Client, edit head: Simulator, lines: Str) {
-  keep_ready_for_takeover(client, edit head, () => connection.send(lines)) catch :aborted {
+fn send(
+  edit connection: listener.Connection,
+  operator: Operator,
+  edit simulator: Simulator,
+  lines: Str,
+) {
+  keep_ready_for_takeover(operator, edit simulator, () => connection.send(lines)) catch :aborted {
     if not has_hung_up(connection) { fail listener.EndReason.aborted }
   }
 }
@@ -224,20 +237,20 @@ fn send(edit connection: listener.Connection, client: Client, edit head: Simulat
 // A head waits while `write` is held up, so that its client misses no event. A copy runs on, and
 // takes its place if the write fails, or the next holder would have half an hour to catch up with.
 fn keep_ready_for_takeover(
-  client: Client,
-  edit head: Simulator,
+  operator: Operator,
+  edit simulator: Simulator,
   write: fn() fails listener.EndReason,
 ) {
-  if not client.has_name() or head.next_step_at() is none { return write() }
+  if not operator.has_name() or simulator.next_step_at() is none { return write() }
 
   var stand_in: Simulator? = none
   tasks.cancel_when_with(edit stand_in, write, lent => {
     while tasks.sleep(1m) is :woke {
-      if lent is none { lent = copy head }
+      if lent is none { lent = copy simulator }
       if edit lent is some(running) { _ = running.catch_up(Clock.monotonic()) }
     }
   }) catch reason {
-    if take stand_in is some(running) { head = running }
+    if take stand_in is some(running) { simulator = running }
     fail reason
   }
 }
@@ -251,8 +264,8 @@ fn has_hung_up(connection: listener.Connection) -> Bool {
 }
 
 // Ends the connection before its reply is complete, for an attach or a shutdown.
-fn give_up(client: Client) {
-  if client.is_replaced() { fail Replaced {} }
+fn cut_off(operator: Operator) {
+  if operator.is_replaced() { fail Replaced {} }
   fail listener.EndReason.aborted
 }
 

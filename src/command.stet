@@ -1,4 +1,4 @@
-// Reads a client's line as a command. Every number's range is checked here.
+// Reads a client's line as a request. Every number's range is checked here.
 import ./camera { BufferSize, WriteTime }
 import ./layout { FieldOfView, Framing, Overlap }
 import ./mount { Damping, Slack, SlewRate, Wobble }
@@ -13,8 +13,8 @@ pub type Speed = Int where 0 <= it <= 1000
 pub type Name = Text
   where 1 <= it.size <= 32 and it.bytes.all(byte => byte is 'a'..='z' | '0'..='9' | '-')
 
-// A Command is for the connection's head. The others are about which head that is.
-pub type Request = attach(Name) | release | run(Command)
+// A Command is for the connection's head. The other requests are for the connection itself.
+pub type Request = run(Command) | attach(Name) | release | help | quit
 
 pub type Command =
   | plan(Framing, Bracket)
@@ -32,8 +32,6 @@ pub type Command =
   | speed(Speed)
   | advance(Leap)
   | events(from: Int)
-  | help
-  | quit
 
 pub type ParseError = unknown_command | bad_argument(Text)
 
@@ -62,42 +60,30 @@ pub const help = """
 type Thousandths = Decimal(3)
 type Millionths = Decimal(6)
 
-pub fn parse_request(line: Str) -> Request fails ParseError {
-  match line.words().first() {
-    some("attach") => :attach(
-      parse_name(line.words().list()[1..]) else fail bad("a name is 1 to 32 of a-z, 0-9 and -")
-    )
-    some("release") => without_arguments(Request.release, line.words().list()[1..])
-    else => :run(parse(line))
-  }
-}
-
-pub fn parse(line: Str) -> Command fails ParseError {
+pub fn parse(line: Str) -> Request fails ParseError {
   words = line.words().list()
   verb = words.first() else fail ParseError.unknown_command
   arguments = words[1..]
   match verb {
     "plan" => parse_plan(arguments)
-    "shots" => without_arguments(:shots, arguments)
-    "start" => without_arguments(:start, arguments)
-    "pause" => without_arguments(:pause, arguments)
-    "resume" => without_arguments(:resume, arguments)
+    "shots" => without_arguments(:run(:shots), arguments)
+    "start" => without_arguments(:run(:start), arguments)
+    "pause" => without_arguments(:run(:pause), arguments)
+    "resume" => without_arguments(:run(:resume), arguments)
     "retake" => parse_retake(arguments)
       else fail bad("send retake FRAME or retake direction=N, with a whole number, 0 or more")
-    "cancel" => without_arguments(:cancel, arguments)
-    "status" => without_arguments(:status, arguments)
-    "frames" => without_arguments(:frames, arguments)
-    "rig" => :rig(parse_settings(arguments))
-    "bump" => :bump(
+    "cancel" => without_arguments(:run(:cancel), arguments)
+    "status" => without_arguments(:run(:status), arguments)
+    "frames" => without_arguments(:run(:frames), arguments)
+    "rig" => :run(:rig(parse_settings(arguments)))
+    "bump" =>
       parse_bump(arguments) else fail bad("bump takes 0 to 10 degrees, with up to 3 decimals")
-    )
-    "speed" =>
-      :speed(parse_speed(arguments) else fail bad("speed is a whole number from 0 to 1000"))
-    "advance" => :advance(
-      parse_leap(arguments) else fail bad("advance takes 0 to 3600 seconds, with up to 6 decimals")
-    )
-    "events" =>
-      :events(parse_event_number(arguments) else fail bad("events takes a whole number, 0 or more"))
+    "speed" => parse_speed(arguments) else fail bad("speed is a whole number from 0 to 1000")
+    "advance" => parse_advance(arguments)
+      else fail bad("advance takes 0 to 3600 seconds, with up to 6 decimals")
+    "attach" => parse_attach(arguments) else fail bad("a name is 1 to 32 of a-z, 0-9 and -")
+    "release" => without_arguments(:release, arguments)
+    "events" => parse_events(arguments) else fail bad("events takes a whole number, 0 or more")
     "help" => without_arguments(:help, arguments)
     "quit" => without_arguments(:quit, arguments)
     else => fail ParseError.unknown_command
@@ -106,9 +92,9 @@ pub fn parse(line: Str) -> Command fails ParseError {
 
 fn bad(reason: Str) -> ParseError { :bad_argument(reason) }
 
-fn without_arguments<T>(take command: T, arguments: [Str]) -> T fails ParseError {
+fn without_arguments(take request: Request, arguments: [Str]) -> Request fails ParseError {
   if not arguments.is_empty() { fail bad("this command takes no arguments") }
-  command
+  request
 }
 
 // Reads arguments of the form NAME=VALUE, which may come in any order.
@@ -124,14 +110,14 @@ fn named_values(arguments: [Str], names: [Str]) -> Map<Text, Text> fails ParseEr
   values
 }
 
-fn parse_plan(arguments: [Str]) -> Command fails ParseError {
+fn parse_plan(arguments: [Str]) -> Request fails ParseError {
   values = named_values(arguments, ["fov", "overlap", "exposures"])
   (width, height) = parse_field_of_view(values.get("fov") else fail bad("fov is missing"))
     else fail bad("fov is WIDTHxHEIGHT, each from 1 to 179 degrees, with up to 3 decimals")
   overlap = parse_overlap(values.get("overlap") else fail bad("overlap is missing"))
     else fail bad("overlap is a whole percentage from 0 to 99")
   exposures = parse_bracket(values.get("exposures") else fail bad("exposures is missing"))
-  :plan(Framing { width, height, overlap }, exposures)
+  :run(:plan(Framing { width, height, overlap }, exposures))
 }
 
 fn parse_angle(text: Str) -> Int? { (try Thousandths.read(text)).units }
@@ -142,18 +128,20 @@ fn only_argument(arguments: [Str]) -> Str? {
   if arguments.size == 1 { arguments[0] } else { none }
 }
 
-fn parse_retake(arguments: [Str]) -> Command? {
+fn parse_retake(arguments: [Str]) -> Request? {
   text = try only_argument(arguments)
   if text.strip_prefix("direction=") is some(number) {
-    :retake_direction(try parse_whole_number(number))
+    :run(:retake_direction(try parse_whole_number(number)))
   } else {
-    :retake(try Size.of(try text.to_int()))
+    :run(:retake(try Size.of(try text.to_int())))
   }
 }
 
-fn parse_name(arguments: [Str]) -> Name? { Name.of(try only_argument(arguments)) }
+fn parse_attach(arguments: [Str]) -> Request? { :attach(try Name.of(try only_argument(arguments))) }
 
-fn parse_event_number(arguments: [Str]) -> Int? { parse_whole_number(try only_argument(arguments)) }
+fn parse_events(arguments: [Str]) -> Request? {
+  :run(:events(try parse_whole_number(try only_argument(arguments))))
+}
 
 fn parse_whole_number(text: Str) -> Int? {
   if text.to_int() is some(number) and number >= 0 { return number }
@@ -166,14 +154,19 @@ fn parse_whole_number(text: Str) -> Int? {
   }
 }
 
-fn parse_bump(arguments: [Str]) -> Wobble? {
-  Wobble.of(try parse_angle(try only_argument(arguments)))
+fn parse_bump(arguments: [Str]) -> Request? {
+  size = try parse_angle(try only_argument(arguments))
+  :run(:bump(try Wobble.of(size)))
 }
 
-fn parse_speed(arguments: [Str]) -> Speed? { Speed.of(try (try only_argument(arguments)).to_int()) }
+fn parse_speed(arguments: [Str]) -> Request? {
+  factor = try (try only_argument(arguments)).to_int()
+  :run(:speed(try Speed.of(factor)))
+}
 
-fn parse_leap(arguments: [Str]) -> Leap? {
-  Leap.of(try parse_seconds(try only_argument(arguments)))
+fn parse_advance(arguments: [Str]) -> Request? {
+  time = try parse_seconds(try only_argument(arguments))
+  :run(:advance(try Leap.of(time)))
 }
 
 fn parse_field_of_view(text: Str) -> (FieldOfView, FieldOfView)? {

@@ -6,18 +6,18 @@ fn plan_with(argument: Str) -> Text {
 
 test "a plan's arguments come in any order" {
   expect parse("plan exposures=1/60,0.5,600 overlap=0 fov=1x73.74")
-    == :plan(Framing { width: 1000, height: 73_740, overlap: 0 }, [
+    == :run(:plan(Framing { width: 1000, height: 73_740, overlap: 0 }, [
       Exposure { label: "1/60", time: 16_667us },
       Exposure { label: "0.5", time: 500ms },
       Exposure { label: "600", time: 10m },
-    ])
+    ]))
 }
 
 test "any lens and overlap are read as they were written" (framing: Framing) {
   width = "{framing.width / 1000}.{(framing.width % 1000).zero_pad(3)}"
   height = "{framing.height / 1000}.{(framing.height % 1000).zero_pad(3)}"
   expect parse("plan fov={width}x{height} overlap={framing.overlap} exposures=1")
-    == :plan(framing, [Exposure { label: "1", time: 1s }])
+    == :run(:plan(framing, [Exposure { label: "1", time: 1s }]))
 }
 
 test "a plan with a value out of range or malformed is refused" {
@@ -186,11 +186,11 @@ test parse_shutter_time {
 
 test "a name is 1 to 32 small letters, digits and hyphens" {
   name = each("a", "-", "az-09", "x".repeat(32))
-  expect parse_request("attach {name}") is :attach(parsed) and parsed == name
+  expect parse("attach {name}") is :attach(parsed) and parsed == name
 }
 
 test "a malformed attach or release is refused" {
   too_long = "attach {"x".repeat(33)}"
   line = each(too_long, "attach", "attach Den", "attach a b", "attach a_b", "attach é", "release a")
-  expect parse_request(line) fails :bad_argument(_)
+  expect parse(line) fails :bad_argument(_)
 }

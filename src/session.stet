@@ -165,8 +165,6 @@ fn Session.try_to_run(edit self, request: Command) -> Text fails Refusal {
       return "ok time={report.seconds(@clock)}\n"
     }
     :events(from) => return @past_events(from)
-    :help => return command.help.lines().map(usage => "usage {usage}\n").join("") + "ok\n"
-    :quit => {}
   }
 
   "ok\n"

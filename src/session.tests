@@ -5,7 +5,8 @@ const eighteen_shot_plan = "plan fov=120x140 overlap=10 exposures=1/100,1/25,1/5
 
 // Returns the events that the command leads to, and then its reply.
 pub fn exchange(edit session: Session, line: Str) -> Text {
-  reply = session.run(command.parse(line))
+  :run(parsed) = command.parse(line) else panic("that isn't for a session")
+  reply = session.run(parsed)
   var events = ""
   while session.next_events() is some(lines) { events.add(lines) }
   events + reply

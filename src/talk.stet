@@ -175,7 +175,7 @@ fn answer(
   edit simulator: Simulator,
   line: Str,
 ) -> Next {
-  request = command.parse_request(line) catch error {
+  request = command.parse(line) catch error {
     match error {
       :bad_argument(reason) => {
         send(edit connection, operator, edit simulator, "error bad_argument {reason}\n")
@@ -192,11 +192,12 @@ fn answer(
   reply = run(operator, edit simulator, request) catch Refusal(reason) { report.error(reason) }
   send_events(edit connection, operator, edit simulator)
   send(edit connection, operator, edit simulator, reply)
-  if request is :run(:quit) { :close } else { :carry_on }
+  if request is :quit { :close } else { :carry_on }
 }
 
 fn run(operator: Operator, edit simulator: Simulator, request: command.Request) -> Text {
   match request {
+    :run(order) => simulator.session.run(order)
     :attach(name) => {
       attachment = operator.attach(name, edit simulator)
       if attachment is :canceled or not simulator.catch_up(Clock.monotonic()) { cut_off(operator) }
@@ -207,7 +208,8 @@ fn run(operator: Operator, edit simulator: Simulator, request: command.Request) 
       operator.release()
       "ok\n"
     }
-    :run(order) => simulator.session.run(order)
+    :help => command.help.lines().map(usage => "usage {usage}\n").join("") + "ok\n"
+    :quit => "ok\n"
   }
 }
 

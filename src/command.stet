@@ -144,14 +144,16 @@ fn parse_events(arguments: [Str]) -> Request? {
 }
 
 fn parse_whole_number(text: Str) -> Int? {
-  if text.to_int() is some(number) and number >= 0 { return number }
+  number = try parse_integer(text)
+  if number >= 0 { number } else { none }
+}
 
-  // A number that's too long for an Int is still well formed, and beyond every event or direction.
-  if not text.is_empty() and text.bytes.all(byte => byte.is_digit()) {
-    Int.max_value()
-  } else {
-    none
-  }
+// A number that's too long for an Int is still well formed. It's beyond every event and direction,
+// and puts any fraction that fits in a label out of range.
+fn parse_integer(text: Str) -> Int? {
+  if text.to_int() is some(number) { return number }
+  if text.is_empty() or not text.bytes.all(byte => byte.is_digit()) { return none }
+  Int.max_value()
 }
 
 fn parse_bump(arguments: [Str]) -> Request? {
@@ -180,7 +182,7 @@ fn parse_bracket(text: Str) -> Bracket fails ParseError {
   var exposures = List<Exposure>()
   for written in text.split(',') {
     label = Label.of(written) else fail bad("an exposure is at most 24 characters")
-    time = parse_shutter_time(label) else fail bad(advice_for_exposure(label))
+    time = parse_shutter_time(label)
     if exposures.any(other => other.time == time) { fail bad("an exposure is given twice") }
     exposures.push(Exposure { label, time })
   }
@@ -188,30 +190,27 @@ fn parse_bracket(text: Str) -> Bracket fails ParseError {
   Bracket.of(exposures) else fail bad("there are too many exposures")
 }
 
-// Says why an exposure was refused. One minus sign puts a fraction out of range, but two don't.
-fn advice_for_exposure(text: Str) -> Str {
-  (top, bottom) = text.cut('/')
-  if bottom is some(divisor)
-      and (text.count("-") > 1 or not is_integer(top) or not is_integer(divisor)) {
-    "a fraction takes whole numbers above 0, such as 2/5"
-  } else {
-    "an exposure is from 0.000001 to 600 seconds, such as 1/60 or 0.5"
-  }
+const exposure_advice = "an exposure is from 0.000001 to 600 seconds, such as 1/60 or 0.5"
+const fraction_advice = "a fraction takes whole numbers above 0, such as 2/5"
+
+// Reads a decimal or a fraction, to the nearest microsecond.
+fn parse_shutter_time(label: Label) -> ShutterTime fails ParseError {
+  (top, bottom) = label.cut('/')
+  seconds = if bottom is some(divisor) { parse_fraction(top, divisor) } else { parse_decimal(top) }
+  if seconds is some(rounded) and ShutterTime.of(rounded.units * 1us) is some(time) { return time }
+  fail bad(exposure_advice)
 }
 
-fn is_integer(text: Str) -> Bool { (text.to_int() else parse_whole_number(text)) is not none }
+fn parse_decimal(text: Str) -> Millionths? { Millionths.from_float(try text.to_float(), :half_up) }
 
-fn parse_shutter_time(text: Str) -> ShutterTime? {
-  ShutterTime.of((try parse_rounded(text)).units * 1us)
-}
+// Returns none if the fraction is well formed, but divides by 0 or is huge.
+fn parse_fraction(top: Str, bottom: Str) -> Millionths? fails ParseError {
+  dividend = parse_integer(top) else fail bad(fraction_advice)
+  divisor = parse_integer(bottom) else fail bad(fraction_advice)
 
-// Reads a decimal or a fraction, to the nearest millionth.
-fn parse_rounded(text: Str) -> Millionths? {
-  (top, bottom) = text.cut('/')
-  digits = bottom else return Millionths.from_float(try top.to_float(), :half_up)
-  divisor = try digits.to_int()
-  if divisor <= 0 { return none }
-  Millionths.from_ratio(try top.to_int(), divisor, :half_up)
+  // One minus sign puts a fraction out of range, but two would cancel.
+  if top.starts_with("-") and bottom.starts_with("-") { fail bad(fraction_advice) }
+  Millionths.from_ratio(dividend, divisor, :half_up)
 }
 
 table SettingName | range: Str {

@@ -177,11 +177,11 @@ test parse_shutter_time {
   "599.999999"           => 599_999_999us
   ".5"                   => 500ms
   "2."                   => 2s
-  "0.0000004"            => none
-  "600.000001"           => none
-  "1e300"                => none
-  "inf"                  => none
-  "nan"                  => none
+  "0.0000004"            => fails :bad_argument(_)
+  "600.000001"           => fails :bad_argument(_)
+  "1e300"                => fails :bad_argument(_)
+  "inf"                  => fails :bad_argument(_)
+  "nan"                  => fails :bad_argument(_)
 }
 
 test "a name is 1 to 32 small letters, digits and hyphens" {

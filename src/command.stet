@@ -4,6 +4,7 @@ import ./layout { FieldOfView, Framing, Overlap }
 import ./mount { Damping, Slack, SlewRate, Wobble }
 import ./plan { Bracket, Exposure, Label, ShutterTime }
 import ./rig { Battery, BumpRate, Percent, Setting }
+import ./units { Millionths, parse_angle, parse_seconds }
 
 pub type Leap = Duration where 0s <= it <= 1h
 
@@ -56,9 +57,6 @@ pub const help = """
   help
   quit
   """
-
-type Thousandths = Decimal(3)
-type Millionths = Decimal(6)
 
 pub fn parse(line: Str) -> Request fails ParseError {
   words = line.words().list()
@@ -119,10 +117,6 @@ fn parse_plan(arguments: [Str]) -> Request fails ParseError {
   exposures = parse_bracket(values.get("exposures") else fail bad("exposures is missing"))
   :run(:plan(Framing { width, height, overlap }, exposures))
 }
-
-fn parse_angle(text: Str) -> Int? { (try Thousandths.read(text)).units }
-
-fn parse_seconds(text: Str) -> Duration? { (try Millionths.read(text)).units * 1us }
 
 fn only_argument(arguments: [Str]) -> Str? {
   if arguments.size == 1 { arguments[0] } else { none }

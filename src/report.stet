@@ -5,13 +5,7 @@ import ./head { Event, Head }
 import ./plan { Plan }
 import ./refusal { Refusal }
 import ./rig { Rig }
-
-type Thousandths = Decimal(3)
-type Millionths = Decimal(6)
-
-fn degrees(angle: Int) -> Text { Thousandths.units(angle).text() }
-
-pub fn seconds(time: Duration) -> Text { Millionths.units(time.micros()).text() }
+import ./units { degrees, seconds }
 
 fn angles(direction: Direction) -> Text {
   "yaw={degrees(direction.yaw)} pitch={degrees(direction.pitch)}"

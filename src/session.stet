@@ -8,6 +8,7 @@ import ./plan
 import ./refusal { Refusal }
 import ./report
 import ./rig { Rig }
+import ./units
 
 // A long stretch of time is simulated in batches of this many steps.
 const batch_size = 200
@@ -162,7 +163,7 @@ fn Session.try_to_run(edit self, request: Command) -> Text fails Refusal {
     :advance(leap) => {
       if @planned_head().state is :ready { fail Refusal.wrong_state }
       @clock += leap
-      return "ok time={report.seconds(@clock)}\n"
+      return "ok time={units.seconds(@clock)}\n"
     }
     :events(from) => return @past_events(from)
   }

@@ -7,6 +7,7 @@ import cli
 import net
 import tasks
 import server/listener
+import ./link
 import ./names { Names }
 import ./roster { Roster }
 import ./talk
@@ -18,7 +19,7 @@ data Options is cli.Cli {
 // The exit code is 2 for a bad option, and 1 for any other failure.
 fn main() {
   Options { listen: address } = cli.read<Options>("panohead")
-  serve(address, talk.options)
+  serve(address, link.options)
 }
 
 fn serve(address: net.Address, options: listener.Options) {
@@ -29,7 +30,7 @@ fn serve(address: net.Address, options: listener.Options) {
       options,
       port => Console.line("listening on {address.line_with_port(port)}"),
       connection => talk.handle_connection(edit connection),
-      talk.send_goodbye,
+      link.send_goodbye,
       background: () => names.keep_lone_heads(options.limits),
     )
     if not has_listened { tasks.quit(1) }

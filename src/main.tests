@@ -39,7 +39,7 @@ pub fn events_in(lines: Str) -> List<Text> {
 }
 
 fn serve_two_clients() -> u8 {
-  options = listener.Options { ..talk.options, max_connections: 2 }
+  options = listener.Options { ..link.options, max_connections: 2 }
   given = cli.read<Options>("panohead") catch _ { return 2 }
   serve(given.listen, options)
   0

@@ -1,14 +1,12 @@
 // Handles one connection: it runs the client's commands, and keeps its head in step with real time.
-import net
 import tasks
 import server/listener
 import ./command
+import ./link { HungUp }
 import ./names { Operator }
 import ./refusal { Refusal }
 import ./report
 import ./simulator { Simulator }
-
-const max_line_size = 1024
 
 // At a high speed, events are gathered for this long rather than sent one at a time.
 const shortest_wait = 5ms
@@ -17,106 +15,55 @@ const shortest_wait = 5ms
 // long, so that a client which is still reading has whole lines and its goodbye.
 const time_to_finish_sending = 100ms
 
-pub const options: listener.Options = listener.Options {
-  idle_timeout: 30m,  // A person may leave a panorama paused for a while.
-  read_timeout: 60s,
-  write_timeout: 30m,  // An app reads nothing while it's stopped at a breakpoint.
-  shutdown_timeout: 4s,
-  files_per_connection: 0,
-  memory_per_connection: 32 << 20,  // enough for the largest panorama and its list of frames
-  limits: tasks.Limits { cpu: :per_slice(10s), memory: 32 << 20 },
-}
-
 // A newer connection has attached to this one's head.
 type Replaced {}
 
 pub fn handle_connection(edit connection: listener.Connection) fails listener.EndReason {
   operator = Operator()
   var simulator = Simulator(Clock.monotonic())
-  tasks.cancel_when(
+  ending = tasks.cancel_when(
     () => converse(edit connection, operator, edit simulator),
     () => if operator.wait_until_replaced(forever) { _ = tasks.sleep(time_to_finish_sending) },
-  ) catch ending {
-    is_replaced = operator.is_replaced()
-    operator.hand_over(simulator)
-
-    // A send that was aborted may have left half a line, which nothing can follow.
-    if ending is listener.EndReason(reason) and (reason is :aborted or not is_replaced) {
-      if reason is :closed { finish_sending(edit connection) }
-      if reason is :idle | :too_long { wait_until_delivered(connection) }
-      fail reason
+  ) catch failure {
+    match failure {
+      Replaced(_) => :replaced
+      // A send that was aborted may have left half a line, which nothing can follow.
+      listener.EndReason(:aborted) => :failed(:aborted)
+      listener.EndReason(_) if operator.is_replaced() => :replaced
+      listener.EndReason(reason) => :failed(reason)
     }
-
-    return tasks.limit_waits(options.on_end_timeout, () => {
-      connection.send("bye replaced\n")
-      connection.flush()
-    })
   }
 
   operator.hand_over(simulator)
-  finish_sending(edit connection)
+  link.end(edit connection, ending)
 }
 
-// Ends the output of a connection that gets no goodbye.
-fn finish_sending(edit connection: listener.Connection) {
-  connection.flush()
-  Net.shutdown(connection.socket)
-  wait_until_delivered(connection)
-}
-
-// The system soon discards what's left in a closed socket, so a client that's behind gets as long
-// to take its last lines as it does for any others.
-fn wait_until_delivered(connection: listener.Connection) {
-  var left = Net.unacked_bytes(connection.socket), taken_at = Clock.monotonic(), pause = 1ms
-  while left > 0 and Clock.monotonic() - taken_at < options.write_timeout {
-    if listener.is_draining() or Net.peek(connection.socket) is :broken { return }
-    if tasks.sleep(pause) is not :woke { return }
-    pause = min(2 * pause, 100ms)
-
-    before = replace(edit left, Net.unacked_bytes(connection.socket))
-    if left < before { taken_at = Clock.monotonic() }
-  }
-}
-
-fn converse(edit connection: listener.Connection, operator: Operator, edit simulator: Simulator) {
+fn converse(
+  edit connection: listener.Connection,
+  operator: Operator,
+  edit simulator: Simulator,
+) -> link.Ending {
   loop {
-    line = wait_for_line(edit connection, operator, edit simulator) catch :aborted {
-      if not has_hung_up(connection) { fail listener.EndReason.aborted }
-      return run_last_lines(edit connection, operator, edit simulator)
+    line = wait_for_line(edit connection, operator, edit simulator) catch HungUp(_) {
+      run_last_lines(edit connection, operator, edit simulator)
+      return :done
     }
 
-    if take_turn(edit connection, operator, edit simulator, line else "") is :close { return }
+    if take_turn(edit connection, operator, edit simulator, line else "") is :close { return :done }
   }
 }
 
-// Runs the whole lines that a client sent before it hung up. The listener won't read from a broken
-// link, so they're taken from its buffer, and then straight from the socket.
+// Runs the whole lines that a client sent before it hung up.
 fn run_last_lines(
   edit connection: listener.Connection,
   operator: Operator,
   edit simulator: Simulator,
 ) {
-  var input = copy connection.buffered()
-  while take_last_line(connection, edit input) is some(line) {
+  var last_lines = link.LastLines(connection)
+  while last_lines.next() is some(line) {
     if not tasks.yield_now() { cut_off(operator) }
     if take_turn(edit connection, operator, edit simulator, line) is :close { break }
   }
-}
-
-// Returns none if the next line is cut off or too long.
-fn take_last_line(connection: listener.Connection, edit input: List<u8>) -> Text? {
-  while not has_line(input) {
-    if Net.read_some(connection.socket, edit input, max_line_size) is :ok(0) | :closed | :broken {
-      return none
-    }
-  }
-
-  end = try input.find('\n')
-  line = input[..end].strip_suffix("\r") else input[..end]
-  if line.size > max_line_size { return none }
-  text = line.utf8_lossy()
-  input.remove_range(0, end + 1)
-  text
 }
 
 // Brings the head up to date, and then runs the line unless it's blank.
@@ -148,24 +95,27 @@ fn wait_for_line(
   // `read_line` would miss a step or an attach, and time half a line anew. It does any other
   // waiting, since only that lets a full server drop a client that has never spoken.
   needs_own_wait = next_step_at is not none or operator.has_name() or connection.buffered_size() > 0
-  if needs_own_wait and not has_line(connection.buffered()) {
+  if needs_own_wait and not link.has_line(connection.buffered()) {
     // A slow client makes this take a while, so the clock is read after it.
-    keep_ready_for_takeover(operator, edit simulator, () => connection.flush())
-    wait = if next_step_at is some(due) { due - Clock.monotonic() } else { options.idle_timeout }
-    outcome = connection.wait_for_more_input_or(
+    keep_ready_for_takeover(operator, edit simulator, () => link.flush(edit connection))
+    wait = if next_step_at is some(due) {
+      due - Clock.monotonic()
+    } else {
+      link.options.idle_timeout
+    }
+
+    outcome = link.wait_for_input_or(
+      edit connection,
       operator.news(),
       max(wait, shortest_wait),
       () => operator.is_replaced(),
     )
     if outcome is :timed_out and next_step_at is none { fail listener.EndReason.idle }
-    if not has_line(connection.buffered()) { return none }
+    if not link.has_line(connection.buffered()) { return none }
   }
 
-  connection.read_line(max_line_size).utf8_lossy()
+  link.read_line(edit connection)
 }
-
-// Whether `read_line` would end at once, with a line or because it's too long even for a CR.
-fn has_line(input: [u8]) -> Bool { input.has('\n') or input.size > max_line_size + 1 }
 
 type Next = carry_on | close
 
@@ -231,9 +181,11 @@ fn send(
   edit simulator: Simulator,
   lines: Str,
 ) {
-  keep_ready_for_takeover(operator, edit simulator, () => connection.send(lines)) catch :aborted {
-    if not has_hung_up(connection) { fail listener.EndReason.aborted }
-  }
+  keep_ready_for_takeover(
+    operator,
+    edit simulator,
+    () => link.send(edit connection, lines),
+  ) catch HungUp(_) {}
 }
 
 // A head waits while `write` is held up, so that its client misses no event. A copy runs on, and
@@ -241,7 +193,7 @@ fn send(
 fn keep_ready_for_takeover(
   operator: Operator,
   edit simulator: Simulator,
-  write: fn() fails listener.EndReason,
+  write: fn() fails listener.EndReason | HungUp,
 ) {
   if not operator.has_name() or simulator.next_step_at() is none { return write() }
 
@@ -257,29 +209,8 @@ fn keep_ready_for_takeover(
   }
 }
 
-// Tells whether a read or a send was aborted because the client closed. The other causes are a
-// takeover, a shutdown and a client that has stopped reading.
-fn has_hung_up(connection: listener.Connection) -> Bool {
-  // A close is reported at once, but a limit of 0s would time out before it looked.
-  not listener.is_draining()
-    and tasks.limit_waits(100ms, () => Net.wait_for_close(connection.socket)) is :closed
-}
-
 // Ends the connection before its reply is complete, for an attach or a shutdown.
 fn cut_off(operator: Operator) {
   if operator.is_replaced() { fail Replaced {} }
   fail listener.EndReason.aborted
-}
-
-// The listener calls this whenever a connection ends, unless handle_connection returned normally.
-pub fn send_goodbye(socket: net.Conn, reason: listener.EndReason) {
-  cause = match reason {
-    :full => "server_full"
-    :draining => "shutting_down"
-    :idle => "idle"
-    :too_long => "line_too_long"
-    :stopped(_) | :closed | :aborted => return
-  }
-
-  _ = Net.write(socket, "bye {cause}\n")
 }

@@ -137,3 +137,15 @@ test "an app that stops reading for under 30 minutes at a time gets every line" 
     expect send("app", "status\n").starts_with("ok state=shooting ")
   })
 }
+
+test "an app that's behind gets its replies before it's told that a line is too long"
+    with scenarios {
+  with_server(() => {
+    requests = "help\n".repeat(each(1, 200, 300, 500))
+    replies = send("reference", requests)
+    line = "status".pad_end(each(1025, 1026)) + "\n"
+    before = write_bytes("app", requests + line, 0s).bytes().utf8_lossy()
+    wait(10m)
+    expect before + send("app", "") == replies + "bye line_too_long\n"
+  })
+}

@@ -188,25 +188,13 @@ fn send(
   ) catch HungUp(_) {}
 }
 
-// A head waits while `write` is held up, so that its client misses no event. A copy runs on, and
-// takes its place if the write fails, or the next holder would have half an hour to catch up with.
+// Only a named head can be taken over, so no other needs a stand-in while `write` is held up.
 fn keep_ready_for_takeover(
   operator: Operator,
   edit simulator: Simulator,
   write: fn() fails listener.EndReason | HungUp,
 ) {
-  if not operator.has_name() or simulator.next_step_at() is none { return write() }
-
-  var stand_in: Simulator? = none
-  tasks.cancel_when_with(edit stand_in, write, lent => {
-    while tasks.sleep(1m) is :woke {
-      if lent is none { lent = copy simulator }
-      if edit lent is some(running) { _ = running.catch_up(Clock.monotonic()) }
-    }
-  }) catch reason {
-    if take stand_in is some(running) { simulator = running }
-    fail reason
-  }
+  if operator.has_name() { simulator.wait_with_stand_in(write) } else { write() }
 }
 
 // Ends the connection before its reply is complete, for an attach or a shutdown.

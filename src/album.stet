@@ -51,12 +51,6 @@ pub spec fn keeps_frames(before: Album, after: Album) -> Bool {
   }
 }
 
-// Whether that frame has been rejected, and no other has changed.
-pub spec fn rejects_only(before: Album, after: Album, number: Int) -> Bool {
-  before.frames.get(number) is some(was)
-    and after.frames == before.frames.with_item_at(number, Frame { ..was, status: :rejected })
-}
-
 // Whether those frames have been rejected, and no other has changed.
 pub spec fn rejects_each(before: Album, after: Album, numbers: [Size]) -> Bool {
   after.frames.size == before.frames.size and every number, was in before.frames {
@@ -140,7 +134,29 @@ pub fn Album.finish_saving(edit self, number: Size, is_saved: Bool) {
   if not is_saved { @is_taken[@frames[number].capture.shot] = false }
 }
 
-pub fn Album.reject(edit self, number: Size) {
+pub fn Album.reject_each(edit self, numbers: [Size]) {
+  proved require @are_good_and_in_order(numbers)
+  claim rejects_each(old self, self, numbers)
+  claim needs_more_shots(old self, self, numbers.size)
+
+  for at, number in numbers {
+    invariant rejects_each(old self, self, numbers[..at]) and needs_more_shots(old self, self, at)
+
+    @reject(number)
+  }
+}
+
+// Whether that many shots which were taken need a frame again, and the rest are as they were.
+spec fn needs_more_shots(before: Album, after: Album, count: Int) -> Bool {
+  after.is_taken.size == before.is_taken.size
+    and after.is_taken.count(is_taken => not is_taken)
+      == before.is_taken.count(is_taken => not is_taken) + count
+    and every shot, is_taken in after.is_taken {
+      if is_taken { before.is_taken[shot] }
+    }
+}
+
+fn Album.reject(edit self, number: Size) {
   require number < @frames.size, @frames[number].status is :good
 
   @frames[number].status = :rejected

@@ -188,7 +188,8 @@ pub fn Head.start(edit self) fails Refusal {
   claim if succeeds { @state is not :ready | :paused }
 
   if @state is not :ready { fail Refusal.wrong_state }
-  @shoot()
+  @enter(:shooting)
+  @act()
 }
 
 // A move, an exposure or a write that is under way runs to its end.
@@ -196,8 +197,7 @@ pub fn Head.pause(edit self) fails Refusal {
   claim if old @state is :shooting { succeeds and is_held(old self, self) } else { fails }
 
   if @state is not :shooting { fail Refusal.wrong_state }
-  @state = :paused
-  @announce_state()
+  @enter(:paused)
 }
 
 pub fn Head.resume(edit self) fails Refusal {
@@ -205,13 +205,14 @@ pub fn Head.resume(edit self) fails Refusal {
   claim if succeeds { @state is not :ready | :paused }
 
   if @state is not :paused { fail Refusal.wrong_state }
-  @shoot()
+  @enter(:shooting)
+  @act()
 }
 
 // Rejects a good frame, as when someone walked through it. A finished head goes back to work.
 pub fn Head.retake(edit self, number: Size) fails Refusal {
   claim succeeds == (old self).can_retake(number)
-  claim if succeeds { album.rejects_only(old @album, @album, number) }
+  claim if succeeds { album.rejects_each(old @album, @album, [number]) }
 
   // A good frame is never given up if the battery then couldn't finish the panorama.
   claim if succeeds { @has_charge_to_finish(0) }
@@ -259,6 +260,7 @@ fn Head.retake_frames(edit self, numbers: [Size]) fails Refusal {
   proved require not numbers.is_empty() and @album.are_good_and_in_order(numbers)
   claim succeeds == (old self).has_charge_to_finish(numbers.size)
   claim if succeeds { not @is_stalled() } else { identical(self, old self) }
+  claim if old @state is :paused { is_held(old self, self) }
   claim if succeeds {
     album.rejects_each(old @album, @album, numbers) and @has_charge_to_finish(0)
   }
@@ -267,22 +269,14 @@ fn Head.retake_frames(edit self, numbers: [Size]) fails Refusal {
     fail Refusal.battery_empty
   }
 
-  was_finished = @state is :finished
-  if was_finished { @state = :shooting }
-  for at, number in numbers {
-    invariant album.rejects_each(old @album, @album, numbers[..at])
-    invariant @album.is_taken.count(is_taken => not is_taken)
-      == (old @album).is_taken.count(is_taken => not is_taken) + at
-    invariant @album.is_taken.size == (old @album).is_taken.size
-    invariant every shot, is_taken in @album.is_taken {
-      if is_taken { (old @album).is_taken[shot] }
-    }
-
-    @album.reject(number)
-    @note_frame(number)
+  // The client is told of the rejections before the change of state. But a finished panorama can
+  // never lack a frame, so the state has to change before the album does.
+  for number in numbers {
+    @note(:frame(number, Frame { ..@album.frames[number], status: :rejected }))
   }
 
-  if was_finished { @announce_state() }
+  if @state is :finished { @enter(:shooting) }
+  @album.reject_each(numbers)
   @act()
 }
 
@@ -383,8 +377,7 @@ pub fn Head.step(edit self, until: Duration) -> Bool {
   } else if @mount.due is some(due) and due <= @now {
     @tick_mount()
   } else if @next_bump_at is some(due) and due <= @now {
-    @jolt(@rng.between(degree / 20, degree))
-    @next_bump_at = @now + @gap_between_bumps()
+    @bump_at_random()
   } else {
     return false
   }
@@ -397,22 +390,33 @@ fn Head.note(edit self, take what: Happening) { @events.push(Event { at: @now, w
 
 fn Head.note_frame(edit self, number: Size) { @note(:frame(number, @album.frames[number])) }
 
-fn Head.shoot(edit self) {
-  @state = :shooting
-  @announce_state()
-  @act()
+// Every change of state goes through here.
+fn Head.enter(edit self, state: State) {
+  proved require if state is :finished {
+    @album.has_one_good_frame_per_shot() and @camera.shutter is none
+  }
+
+  proved require if state is :battery_empty {
+    @album.frames.size == @rig.battery and @camera.buffer.is_empty() and @album.is_taken.has(false)
+  }
+
+  @state = state
+  @note(:entered(state))
+  @schedule_random_bump()
 }
 
-// Call this after each change of state.
-fn Head.announce_state(edit self) {
-  @note(:entered(@state))
-
-  // Random bumps only come while the head is shooting, so that an idle session has nothing due.
+// Random bumps only come while the head is shooting, so that an idle session has nothing due.
+fn Head.schedule_random_bump(edit self) {
   @next_bump_at = if @state is :shooting and @rig.bumps > 0 {
     @now + @gap_between_bumps()
   } else {
     none
   }
+}
+
+fn Head.bump_at_random(edit self) {
+  @jolt(@rng.between(degree / 20, degree))
+  @schedule_random_bump()
 }
 
 // A bump has the same chance in each microsecond, so a gap can be drawn afresh at any moment.
@@ -492,17 +496,11 @@ fn Head.frames_to_come(self) -> Int {
 fn Head.give_up_once_saved(edit self) {
   proved require @album.frames.size == @rig.battery and @album.is_taken.has(false)
 
-  if @camera.buffer.is_empty() {
-    @state = :battery_empty
-    @announce_state()
-  }
+  if @camera.buffer.is_empty() { @enter(:battery_empty) }
 }
 
 fn Head.finish_if_complete(edit self) {
   proved require @camera.shutter is none
 
-  if @camera.buffer.is_empty() and @album.is_complete() {
-    @state = :finished
-    @announce_state()
-  }
+  if @camera.buffer.is_empty() and @album.is_complete() { @enter(:finished) }
 }

@@ -58,7 +58,7 @@ pub fn Session.run(edit self, request: Command) -> Text {
   claim if request is :retake(number) and Session.try_to_run returned _ {
     old @head is some(was)
       and @head is some(now)
-      and album.rejects_only(was.album, now.album, number)
+      and album.rejects_each(was.album, now.album, [number])
   }
 
   claim if request is :retake_direction(direction) and Session.try_to_run returned _ {

@@ -2,6 +2,7 @@
 import ./camera { BufferSize, WriteTime }
 import ./layout { FieldOfView, Framing, Overlap }
 import ./mount { Damping, Slack, SlewRate, Wobble }
+import ./optics { Lens }
 import ./plan { Bracket, Exposure, Label, ShutterTime }
 import ./rig { Battery, BumpRate, Percent, Setting }
 import ./units { Millionths, parse_angle, parse_seconds }
@@ -115,7 +116,7 @@ fn parse_plan(arguments: [Str]) -> Request fails ParseError {
   overlap = parse_overlap(values.get("overlap") else fail bad("overlap is missing"))
     else fail bad("overlap is a whole percentage from 0 to 99")
   exposures = parse_bracket(values.get("exposures") else fail bad("exposures is missing"))
-  :run(:plan(Framing { width, height, overlap }, exposures))
+  :run(:plan(Framing { lens: Lens { width, height }, overlap }, exposures))
 }
 
 fn only_argument(arguments: [Str]) -> Str? {

@@ -6,17 +6,21 @@ fn plan_with(argument: Str) -> Text {
 
 test "a plan's arguments come in any order" {
   expect parse("plan exposures=1/60,0.5,600 overlap=0 fov=1x73.74")
-    == :run(:plan(Framing { width: 1000, height: 73_740, overlap: 0 }, [
+    == :run(:plan(Framing { lens: Lens { width: 1000, height: 73_740 }, overlap: 0 }, [
       Exposure { label: "1/60", time: 16_667us },
       Exposure { label: "0.5", time: 500ms },
       Exposure { label: "600", time: 10m },
     ]))
 }
 
-test "any lens and overlap are read as they were written" (framing: Framing) {
-  width = "{framing.width / 1000}.{(framing.width % 1000).zero_pad(3)}"
-  height = "{framing.height / 1000}.{(framing.height % 1000).zero_pad(3)}"
-  expect parse("plan fov={width}x{height} overlap={framing.overlap} exposures=1")
+test "any lens and overlap are read as they were written" (
+  width: FieldOfView,
+  height: FieldOfView,
+  overlap: Overlap,
+) {
+  fov = [width, height].map(angle => "{angle / 1000}.{(angle % 1000).zero_pad(3)}").join("x")
+  framing = Framing { lens: Lens { width, height }, overlap }
+  expect parse("plan fov={fov} overlap={overlap} exposures=1")
     == :run(:plan(framing, [Exposure { label: "1", time: 1s }]))
 }
 

@@ -1,10 +1,11 @@
 import ./camera { Electronics }
 import ./layout { Framing }
+import ./optics { Lens }
 import ./plan { Bracket, Exposure }
 
 // Six directions.
 fn plan_with(take exposures: Bracket) -> Plan {
-  framing = Framing { width: 120 * degree, height: 140 * degree, overlap: 10 }
+  framing = Framing { lens: Lens { width: 120 * degree, height: 140 * degree }, overlap: 10 }
   plan.make(framing, exposures) else panic("that isn't too many")
 }
 

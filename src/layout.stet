@@ -8,34 +8,36 @@
 // Near a pole, neighbors in a row are turned against each other, so wide frames can share too
 // little of their width though their cores meet. Such a row gets more frames.
 import ./angle { Direction, Pitch, Yaw, degree, full_turn, half_turn, quarter_turn, tolerance }
-import ./optics { Lens, View }
+import ./optics { Lens }
 
 part proofs/layout
 
 pub type FieldOfView = Int where degree <= it <= 179 * degree
 pub type Overlap = Int where 0 <= it <= 99  // in percent
 
-pub data Framing { width: FieldOfView, height: FieldOfView, overlap: Overlap }
+pub data Framing { lens: Lens, overlap: Overlap }
+  where FieldOfView.of(lens.width) is not none and FieldOfView.of(lens.height) is not none
 
-fn Framing.core(self) -> View {
-  claim 200 * result.half_width <= @width * (100 - @overlap)
-  claim 200 * result.half_height <= @height * (100 - @overlap)
+// Returns the narrower lens that would see just a frame's core.
+fn Framing.core(self) -> Lens {
+  claim 100 * result.width <= @lens.width * (100 - @overlap)
+  claim 100 * result.height <= @lens.height * (100 - @overlap)
 
-  View {
-    half_width: @width * (100 - @overlap) / 200,
-    half_height: @height * (100 - @overlap) / 200,
-  }
+  Lens { width: trimmed(@lens.width, @overlap), height: trimmed(@lens.height, @overlap) }
 }
 
+// This rounds down to an even number, so that each edge is a whole angle from the center.
+fn trimmed(field: FieldOfView, overlap: Overlap) -> Int { field * (100 - overlap) / 200 * 2 }
+
 // The radius of the cap that a frame covers when it points at a pole.
-fn cap_radius(core: View) -> Int { min(core.half_width, core.half_height) - tolerance }
+fn cap_radius(core: Lens) -> Int { min(core.width, core.height) / 2 - tolerance }
 
 // The lowest pitch at which the top row overlaps the ceiling's frame as requested. The row meets
 // that frame from all around, so its narrower side is the one that counts.
 fn Framing.lowest_top_pitch(self) -> Int {
-  side = min(@width, @height)
-  shared = min(@overlap * @height, 100 * side)
-  quarter_turn - (50 * (@height + side) - shared) / 100 + 2 * tolerance
+  side = min(@lens.width, @lens.height)
+  shared = min(@overlap * @lens.height, 100 * side)
+  quarter_turn - (50 * (@lens.height + side) - shared) / 100 + 2 * tolerance
 }
 
 type Columns = Int where 1 <= it <= full_turn
@@ -61,7 +63,7 @@ fn Framing.overlaps_in_row(self, pitch: Pitch, columns: Columns) -> Bool {
 }
 
 fn Framing.overlaps_at(self, pitch: Int, step: Int) -> Bool {
-  Lens { width: @width, height: @height }.shares_width(pitch, step, @overlap)
+  @lens.shares_width(pitch, step, @overlap)
 }
 
 // Whether each of a row's frames overlaps the next as requested, all the way around.
@@ -75,9 +77,9 @@ spec fn overlaps_all_around(framing: Framing, row: Row) -> Bool {
 // Whether a frame that's `distance` from a pole overlaps the pole's frame by the requested share of
 // its height, or spans all of it, even if each is off by the tolerance.
 spec fn overlaps_pole(framing: Framing, distance: Int) -> Bool {
-  every side in [framing.width, framing.height] {
-    50 * (framing.height + side) - 100 * (distance + 2 * tolerance)
-      >= min(framing.overlap * framing.height, 100 * side)
+  every side in [framing.lens.width, framing.lens.height] {
+    50 * (framing.lens.height + side) - 100 * (distance + 2 * tolerance)
+      >= min(framing.overlap * framing.lens.height, 100 * side)
   }
 }
 
@@ -90,7 +92,7 @@ pub type Layout { pub readonly framing: Framing, half_band: Int, pub readonly ro
   // Neighboring rows overlap as requested, even if each is off by the tolerance.
   claim every i in 1..@rows.size {
     100 * (@rows[i].pitch - @rows[i - 1].pitch + 2 * tolerance)
-      <= (100 - @framing.overlap) * @framing.height
+      <= (100 - @framing.overlap) * @framing.lens.height
   }
 
   // That goes for a pole's frame too, from whichever side the next row meets it.
@@ -135,7 +137,7 @@ pub fn lay_out(framing: Framing, max_directions: Size) -> Layout? {
 
   var best: Layout? = none, limit: Int = max_directions
   for share in band_shares {
-    half_band = ((core.half_height - tolerance) * share).ceil_div(100)
+    half_band = ((core.height / 2 - tolerance) * share).ceil_div(100)
     levels_to_cap = ((quarter_turn - cap_radius(core)) / half_band + 1) / 2
     levels = max(levels_to_cap, framing.lowest_top_pitch().ceil_div(2 * half_band))
     layout = with_levels(framing, levels, limit) else continue
@@ -156,7 +158,7 @@ fn with_levels(framing: Framing, levels: Int, max_directions: Int) -> Layout? {
   core = framing.core()
   cap_edge = max(quarter_turn - cap_radius(core), edge_for_top(levels, framing.lowest_top_pitch()))
   half_band = cap_edge / (2 * levels + 1) + 1
-  if cap_edge >= quarter_turn or half_band < 2 or half_band + tolerance > core.half_height {
+  if cap_edge >= quarter_turn or half_band < 2 or half_band + tolerance > core.height / 2 {
     return none
   }
 
@@ -308,7 +310,7 @@ spec fn Layout.reaches(self, aim: Direction, point: Direction) -> Bool {
   rise = (point.pitch - aim.pitch).abs()
   turn = (point.yaw - aim.yaw).abs()
   if aim.pitch.abs() == quarter_turn {
-    rise + tolerance <= min(core.half_width, core.half_height)
+    2 * (rise + tolerance) <= min(core.width, core.height)
   } else {
     rise <= @half_band
       and min(turn, full_turn - turn) + tolerance <= core.yaw_reach(aim.pitch.abs(), @half_band)

@@ -1,4 +1,4 @@
-// These tests check layouts with vectors of their own, and use nothing of optics.stet.
+// These tests check layouts with vectors of their own, and use none of optics.stet's functions.
 import random
 
 data Vector { x: F64, y: F64, z: F64 }
@@ -33,8 +33,8 @@ fn spacing(field: Int, overlap: Int) -> F64 { (F64(field * (100 - overlap)) / 1.
 fn expect_covered(framing: Framing, layout: Layout) {
   var rng = random.new(7), pictures = List<Picture>()
   for direction in layout.directions() { pictures.push(picture(direction, edit rng)) }
-  across = (spacing(framing.width, framing.overlap) / 2.0).tan()
-  upward = (spacing(framing.height, framing.overlap) / 2.0).tan()
+  across = (spacing(framing.lens.width, framing.overlap) / 2.0).tan()
+  upward = (spacing(framing.lens.height, framing.overlap) / 2.0).tan()
 
   // A hole would open at a corner between frames, so those are tried as well as random points.
   var points = List<Vector>()
@@ -69,25 +69,25 @@ fn expect_neighbors_overlap(framing: Framing, layout: Layout) {
     for i, direction in ring {
       here = picture(direction, edit rng)
       next = picture(ring[(i + 1) % ring.size], edit rng)
-      expect here.ahead.dot(next.ahead).acos() <= spacing(framing.width, framing.overlap)
+      expect here.ahead.dot(next.ahead).acos() <= spacing(framing.lens.width, framing.overlap)
     }
   }
 }
 
 fn Picture.shows(self, point: Vector, framing: Framing) -> Bool {
   depth = point.dot(@ahead)
-  point.dot(@right).abs() <= depth * (spacing(framing.width, 0) / 2.0).tan()
-    and point.dot(@up).abs() <= depth * (spacing(framing.height, 0) / 2.0).tan()
+  point.dot(@right).abs() <= depth * (spacing(framing.lens.width, 0) / 2.0).tan()
+    and point.dot(@up).abs() <= depth * (spacing(framing.lens.height, 0) / 2.0).tan()
 }
 
 // Walks up the middle of a frame, and returns the percentage of its height that a pole's frame
 // shows too. That's rounded up by one step, as an edge can fall between two.
 fn share_with_pole(framing: Framing, aim: Direction, pole: Pitch, edit rng: random.Rng) -> F64 {
   at_pole = picture(Direction { yaw: 0, pitch: pole }, edit rng)
-  bottom = F64(aim.pitch - tolerance * pole.sign()) - F64(framing.height) / 2.0
+  bottom = F64(aim.pitch - tolerance * pole.sign()) - F64(framing.lens.height) / 2.0
   var shared = 1
   for step in 0..=1000 {
-    pitch = bottom + F64(framing.height * step) / 1000.0
+    pitch = bottom + F64(framing.lens.height * step) / 1000.0
     if at_pole.shows(toward(F64(aim.yaw) / 1000.0, pitch / 1000.0), framing) { shared += 1 }
   }
 
@@ -96,7 +96,7 @@ fn share_with_pole(framing: Framing, aim: Direction, pole: Pitch, edit rng: rand
 
 fn expect_poles_overlap(framing: Framing, layout: Layout) {
   var rng = random.new(7)
-  whole_width = 100.0 * F64(framing.width) / F64(framing.height)
+  whole_width = 100.0 * F64(framing.lens.width) / F64(framing.lens.height)
   for (row, pole) in [(1, -quarter_turn), (layout.rows.size - 2, quarter_turn)] {
     for aim in layout.rows[row].directions() {
       expect share_with_pole(framing, aim, pole, edit rng) >= min(F64(framing.overlap), whole_width)
@@ -107,7 +107,7 @@ fn expect_poles_overlap(framing: Framing, layout: Layout) {
 // Whether `other` shows the point that's `percent` of the way from the middle of this frame's left
 // edge to the middle of its right edge.
 fn Picture.shares_point(self, other: Picture, framing: Framing, percent: F64) -> Bool {
-  turn = spacing(framing.width, 0) * (percent / 100.0 - 0.5)
+  turn = spacing(framing.lens.width, 0) * (percent / 100.0 - 0.5)
   (forward, sideways) = (turn.cos(), turn.sin())
   point = Vector {
     x: forward * @ahead.x + sideways * @right.x,
@@ -170,7 +170,7 @@ fn expect_widths_overlap(framing: Framing, layout: Layout) {
 }
 
 fn framing_of(width: Int, height: Int, overlap: Int) -> Framing {
-  Framing { width: width * degree, height: height * degree, overlap }
+  Framing { lens: Lens { width: width * degree, height: height * degree }, overlap }
 }
 
 fn columns_of(framing: Framing) -> List<Int>? {
@@ -192,7 +192,12 @@ test "real and extreme lenses cover the room with the requested overlap" {
   expect_poles_overlap(framing, layout)
 }
 
-test "any lens covers the room with the requested overlap" (framing: Framing) {
+test "any lens covers the room with the requested overlap" (
+  width: FieldOfView,
+  height: FieldOfView,
+  overlap: Overlap,
+) {
+  framing = Framing { lens: Lens { width, height }, overlap }
   if lay_out(framing, 2000) is some(layout) {
     expect layout.directions().size <= 2000
     expect_covered(framing, layout)
@@ -202,17 +207,19 @@ test "any lens covers the room with the requested overlap" (framing: Framing) {
   } else {
     // The sphere is only 1,650 squares of 5 degrees. A core's area says less than its shorter side,
     // since a long, thin frame soon leaves its band. A wide lens's rows may not thin out at all.
-    expect min(framing.width, framing.height) * (100 - framing.overlap) / 100 < 5 * degree
-      or (framing.width > framing.height and lay_out(framing, 3300) is not none)
+    expect min(width, height) * (100 - overlap) / 100 < 5 * degree
+      or (width > height and lay_out(framing, 3300) is not none)
   }
 }
 
-// A generated Framing leans toward tiny lenses, which have no layout, so these are drawn evenly.
+// Generated angles lean toward tiny lenses, which have no layout, so these are drawn evenly.
 test "with any lens, neighbors in a row share the requested width" (seed: Int) {
   var rng = random.new(seed)
   framing = Framing {
-    width: rng.between(degree, 179 * degree),
-    height: rng.between(degree, 179 * degree),
+    lens: Lens {
+      width: rng.between(degree, 179 * degree),
+      height: rng.between(degree, 179 * degree),
+    },
     overlap: rng.between(0, 99),
   }
 

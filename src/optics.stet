@@ -5,15 +5,12 @@
 // Spacing frames by the cosine of their pitch ignores both, and leaves holes with a wide lens.
 import ./angle { degree, quarter_turn, tolerance }
 
-// The angles between the middles of a whole frame's opposite edges.
+// The angles between the middles of a frame's opposite edges.
 pub data Lens { width: Int, height: Int }
-
-// The angles from a frame's center to the middles of its edges.
-pub data View { half_width: Int, half_height: Int }
 
 // Returns how far in yaw, to each side, a frame at `pitch` sees every pitch within `half_band` of
 // its own, even if it's tilted by the tolerance. Returns 0 if it doesn't see the whole band.
-pub fn View.yaw_reach(self, pitch: Int, half_band: Int) -> Int {
+pub fn Lens.yaw_reach(self, pitch: Int, half_band: Int) -> Int {
   claim 0 <= result < quarter_turn
   claim if result > 0 { @sees_band(pitch, half_band, result) }
 
@@ -28,16 +25,15 @@ pub fn View.yaw_reach(self, pitch: Int, half_band: Int) -> Int {
 }
 
 // A frame is convex, so if it sees the top and bottom of a band at some yaw, it sees all between.
-fn View.sees_band(self, pitch: Int, half_band: Int, yaw: Int) -> Bool {
+fn Lens.sees_band(self, pitch: Int, half_band: Int, yaw: Int) -> Bool {
   [pitch - tolerance, pitch + tolerance].all(
     tilt => @sees(tilt, yaw, pitch - half_band) and @sees(tilt, yaw, pitch + half_band)
   )
 }
 
 // Returns whether a frame that faces yaw 0 at `tilt` has the point at `yaw` and `pitch` in it.
-fn View.sees(self, tilt: Int, yaw: Int, pitch: Int) -> Bool {
-  lens = Lens { width: 2 * @half_width, height: 2 * @half_height }
-  lens.margins(tilt, yaw, pitch).all(margin => margin >= 0.0)
+fn Lens.sees(self, tilt: Int, yaw: Int, pitch: Int) -> Bool {
+  @margins(tilt, yaw, pitch).all(margin => margin >= 0.0)
 }
 
 // Returns how far that point is inside the plane of each of the frame's four edges.

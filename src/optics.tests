@@ -1,4 +1,4 @@
-const square = View { half_width: 45 * degree, half_height: 45 * degree }
+const square = Lens { width: 90 * degree, height: 90 * degree }
 
 test "a level frame reaches as far as its own sides" {
   expect (square.yaw_reach(0, 10 * degree) - 45 * degree).abs() <= 10

@@ -1,7 +1,8 @@
 import ./angle { degree }
+import ./optics { Lens }
 
 fn shots_in(width: Int, height: Int, exposures: Int) -> Size? {
-  framing = Framing { width: width * degree, height: height * degree, overlap: 0 }
+  framing = Framing { lens: Lens { width: width * degree, height: height * degree }, overlap: 0 }
   bracket = List.filled_by(exposures, i => Exposure { label: "{i + 1}", time: (i + 1) * 1ms })
   (try make(framing, bracket)).shot_count()
 }

@@ -4,7 +4,6 @@ import tasks
 import server/listener
 
 const max_line_size = 1024
-const max_size_before_lf = max_line_size + 1  // A CR doesn't count toward the limit.
 
 pub const options: listener.Options = listener.Options {
   idle_timeout: 30m,  // A person may leave a panorama paused for a while.
@@ -38,17 +37,23 @@ pub fn wait_for_input_or(
 }
 
 pub fn read_line(edit connection: listener.Connection) -> Text {
-  bytes = noticing_hang_up(connection.socket, () => connection.read_until('\n', max_size_before_lf))
-  line_from(bytes) else fail listener.EndReason.too_long
+  noticing_hang_up(connection.socket, () => connection.read_line(max_line_size)).utf8_lossy()
 }
 
-// Whether a line can be read at once, or refused as too long.
-pub fn has_line(input: [u8]) -> Bool { input.has('\n') or input.size > max_size_before_lf }
+// Whether `read_line` would end at once, with a line or because it's too long.
+pub fn has_line(connection: listener.Connection) -> Bool {
+  first_line(connection.buffered()) is not :unfinished
+}
 
-// Makes a line of the bytes that came before an LF. Returns none if it's too long.
-fn line_from(bytes: [u8]) -> Text? {
-  line = bytes.strip_suffix("\r") else bytes
-  if line.size > max_line_size { none } else { line.utf8_lossy() }
+type FirstLine = whole(line: [u8], size_with_ending: Int) | unfinished | too_long
+
+// Judges the start of the input as the listener's `read_line` does. An LF or a CR LF ends a line,
+// and doesn't count toward its limit.
+fn first_line(input: [u8]) -> FirstLine {
+  lf = input.find('\n')
+    else return if input.size > max_line_size + 1 { :too_long } else { :unfinished }
+  line = input[..lf].strip_suffix("\r") else input[..lf]
+  if line.size > max_line_size { :too_long } else { :whole(line, lf + 1) }
 }
 
 // The listener reports a hang-up as `:aborted`, just as it does a takeover, a shutdown and a client
@@ -73,16 +78,16 @@ pub fn LastLines.new(connection: listener.Connection) -> LastLines {
 
 // Returns none if the next line is cut off or too long.
 pub fn LastLines.next(edit self) -> Text? {
-  while not has_line(@input) {
+  while first_line(@input) is :unfinished {
     if Net.read_some(@socket, edit @input, max_line_size) is :ok(0) | :closed | :broken {
       return none
     }
   }
 
-  lf = try @input.find('\n')
-  line = line_from(@input[..lf])
-  @input.remove_range(0, lf + 1)
-  line
+  :whole(line, size_with_ending) = first_line(@input) else return none
+  text = line.utf8_lossy()
+  @input.remove_range(0, size_with_ending)
+  text
 }
 
 pub type Ending =

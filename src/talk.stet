@@ -74,7 +74,7 @@ fn Conversation.wait_for_line(edit self, edit connection: Connection) -> Text? {
   // waiting, since only that lets a full server drop a client that has never spoken.
   needs_own_wait =
     next_step_at is not none or @operator.has_name() or connection.buffered_size() > 0
-  if needs_own_wait and not link.has_line(connection.buffered()) {
+  if needs_own_wait and not link.has_line(connection) {
     // A slow client makes this take a while, so the clock is read after it.
     @keep_ready_for_takeover(() => link.flush(edit connection))
     wait = if next_step_at is some(due) {
@@ -90,7 +90,7 @@ fn Conversation.wait_for_line(edit self, edit connection: Connection) -> Text? {
       () => @operator.is_replaced(),
     )
     if outcome is :timed_out and next_step_at is none { fail EndReason.idle }
-    if not link.has_line(connection.buffered()) { return none }
+    if not link.has_line(connection) { return none }
   }
 
   link.read_line(edit connection)

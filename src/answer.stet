@@ -1,5 +1,5 @@
-// Runs one of a client's lines, and says what to reply. Sending that is left to talk.
-import ./command { Request }
+// Runs a client's request, and says what to reply. Sending that is left to talk.
+import ./command { ParseError, Request }
 import ./names { Operator }
 import ./refusal { Refusal }
 import ./report
@@ -10,15 +10,16 @@ pub data Reply { lines: Text, ends_connection: Bool = false }
 // The task was canceled in the middle of an attach, so there's no reply.
 pub type Canceled {}
 
-pub fn to_line(line: Str, operator: Operator, edit simulator: Simulator) -> Reply fails Canceled {
-  request = command.parse(line) catch error {
-    return match error {
-      :bad_argument(reason) => Reply { lines: "error bad_argument {reason}\n" }
-      // The client may be speaking some other protocol, so nothing more of its input is run.
-      :unknown_command => Reply { lines: "error unknown_command try help\n", ends_connection: true }
-    }
+pub fn to_bad_line(error: ParseError) -> Reply {
+  match error {
+    :bad_argument(reason) => Reply { lines: "error bad_argument {reason}\n" }
+    // The client may be speaking some other protocol, so nothing more of its input is run.
+    :unknown_command => Reply { lines: "error unknown_command try help\n", ends_connection: true }
   }
+}
 
+pub fn to_request(request: Request, operator: Operator, edit simulator: Simulator) -> Reply
+    fails Canceled {
   lines = run(request, operator, edit simulator) catch Refusal(reason) { report.error(reason) }
   Reply { lines, ends_connection: request is :quit }
 }

@@ -2,7 +2,8 @@
 // time between them.
 import tasks
 import server/listener { Connection, EndReason }
-import ./answer
+import ./answer { Canceled, Reply }
+import ./command
 import ./link { Ending, HungUp }
 import ./names { Operator }
 import ./simulator { Simulator }
@@ -107,10 +108,17 @@ fn Conversation.take_turn(edit self, edit connection: Connection, line: Text?) -
   text = line else return :carry_on
   if text.is_blank() { return :carry_on }
 
-  reply = answer.to_line(text, @operator, edit @simulator) catch answer.Canceled(_) { @cut_off() }
-  @send_events(edit connection)
+  reply = @run_line(edit connection, text)
   @send(edit connection, reply.lines)
   if reply.ends_connection { :close } else { :carry_on }
+}
+
+// Sends the events that the line causes, which have to come before its reply.
+fn Conversation.run_line(edit self, edit connection: Connection, line: Str) -> Reply {
+  request = command.parse(line) catch error { return answer.to_bad_line(error) }
+  reply = answer.to_request(request, @operator, edit @simulator) catch Canceled(_) { @cut_off() }
+  @send_events(edit connection)
+  reply
 }
 
 fn Conversation.send_events(edit self, edit connection: Connection) {

@@ -1,15 +1,19 @@
 # Motorized Panorama Head
 
-A TCP server that plays a motorized panorama head and its camera, for developing the app that
-drives them. It plans overlapping shots of a whole room, simulates gear slack, wobble and a filling
-buffer, retakes the frames that were spoiled, and reports each frame's angles and status.
+A motorized panorama head turns a camera between shots, so that a photographer can capture a whole
+room. This program is a TCP server that plays such a head and its camera, so that you can develop
+the app that drives them without the hardware. It plans overlapping shots of the room, simulates
+gear slack, wobble and a filling buffer, retakes the frames that were spoiled, and reports each
+frame's angles and status.
+
+## Shooting a room
+Build the server and start it:
 
     stet build
     tmp/main --listen 127.0.0.1:9000
 
-Each connection gets a head of its own, which ends with it unless it's given a name (see
-[Reconnecting](#reconnecting)). There's no sign-in, and nothing is saved. This shoots a room with an
-upright 24 mm lens, at 50 times real speed, on a shaky floor:
+Then run this with Python 3 in another terminal. It shoots a room with an upright 24 mm lens, at 50
+times real speed, on a shaky floor:
 
 ```python
 import socket
@@ -25,6 +29,12 @@ for line in head.makefile():
     if "state=finished" in line:
         break
 ```
+
+It prints the plan's five rows, and then an event for each move and frame. After a few seconds, it
+ends with the event that says `state=finished`.
+
+Each connection gets a head of its own, which ends with it unless it's given a name (see
+[Reconnecting](#reconnecting)). There's no sign-in, and nothing is saved.
 
 ## The protocol
 Send one command on each line. A reply's last line is `ok`, maybe with fields, or
@@ -138,11 +148,11 @@ kept. Asking for less than `first` is `events_gone`, so use `status` and `frames
   Nothing survives a restart.
 - Every head keeps its latest 10,000 events. An accepted `plan` or `cancel` discards them.
 
-## What's proved, and what's tested
-The proofs cover every plan, rig and order of commands. They begin once a line has been read as a
-command, and stop at the head's state, before it's written as replies and events.
+## What's proved
+`stet prove` proves these for every plan, rig and order of commands. The proofs begin once a line has
+been read as a command, and stop at the head's state, before it's written as replies and events.
 
-Proved of the plan:
+### The plan
 - The head shoots with the lens, overlap and exposures that were asked for, and the rig as `rig`
   last left it. It keeps them until the next `plan` or `cancel`. Its directions are exactly those of
   its rows, with no repeats.
@@ -150,15 +160,15 @@ Proved of the plan:
   0.02° off. That's taken at the middles of the frames' edges, so staggered frames from a very tall
   lens can share less. The floor's and the ceiling's frames are overlapped that much from every side.
   One of those may be too narrow to share that much height, and then the next row spans all of it.
-- The frames leave no hole in the room, given how far to each side a frame sees. Working that out
-  takes trigonometry, which is only tested.
+- The frames leave no hole in the room, provided that the planner's trigonometry is right about how
+  far to each side a frame sees.
 - Every pair of neighbors in a row, the last and the first among them, has passed the planner's check
   that each sees the requested share of the other's width, even if each is 0.02° off. That check is
-  trigonometry too, and is only tested, against a separate measurement of random lenses.
+  trigonometry too.
 - The rows run from straight down to straight up, and none has more directions than its neighbor
   nearer the horizon. It may have just as many.
 
-Proved of the frames:
+### The frames
 - The shutter only opens once the head has settled, within 0.02° of the planned yaw and pitch, and
   with room in the buffer. It stays open for exactly its own shot's exposure, with the motors still.
 - A finished panorama has exactly one good frame for each planned direction and exposure.
@@ -171,56 +181,74 @@ Proved of the frames:
 - The frames, with the open one, stay within the battery, and the head only gives up when that's
   used up.
 
-Proved of the head:
+### The head
 - A paused head starts no move and no exposure until it's resumed.
 - A shooting head always has a move, a swing of its wobble, an exposure or a write due, and its
-  clock never passes one. That doesn't prove that it finishes.
+  clock never passes one.
 - A bump that unsettles a stopped head knocks both axes, by its size or to the end of the slack.
 - Wobble dies down in steps, one at the end of each swing and none during a move. No step takes more
   than `damping` says, apart from rounding. A bump late in a swing loses that share almost at once.
-- A refused command changes nothing. For `attach` and `release`, that's only tested.
+- A refused command, other than `attach` or `release`, changes nothing.
 - The head accepts `start`, `pause` and `resume` exactly when it's ready, shooting and paused.
 - It accepts `retake FRAME` for a good frame, and `retake direction=N` for a planned direction whose
   shots each have a good frame, provided that the battery covers those retakes and every shot that's
   still to come. It refuses any other retake.
 
-Proved of events and names:
-- A head's events are numbered in order, with no gap and no repeat, and no command starts the numbers
-  again. The latest 10,000 are kept, until an accepted `plan` or `cancel`. That everything which
-  happens gets its event, in the right order, is only tested.
+### Events and names
+- The events that a head records are numbered in order, with no gap and no repeat, and no command
+  starts the numbers again. The latest 10,000 are kept, until an accepted `plan` or `cancel`.
 - `events` changes nothing. It picks every event that was asked for, just as it was recorded, and
-  refuses exactly when one is gone or the number is above the next. Writing the lines is only tested.
-- At most 64 heads have names. Connections that attach to a name queue for it, and only the first in
-  the queue can take its head or hand one back. An unnamed connection is only kept out of a queue
-  when a new name wouldn't fit, and that changes nothing. Joining or leaving a queue changes no other
-  name. That `attach` and `release` use the queues as they should is only tested.
+  refuses exactly when one is gone or the number is above the next.
+- At most 64 heads have names. Each name has a queue, and only the first in the queue can take its
+  head or hand one back. An unnamed connection is only kept out of a queue when a new name wouldn't
+  fit, and that changes nothing. Joining or leaving a queue changes no other name.
 
-Only tested, of reconnecting: that it leaves the events and frames as they would have been, that a
-replaced connection stops and hands its head over, that `attach` needs an idle head, `release`, and
-the 30 minutes. One test drops the link at random, and compares the events with an unbroken run's.
+## What's only tested
+`stet test --scripts` runs the tests. Nothing in this list is proved.
 
-Only tested, of slow and closing apps: that an app's last lines are run after it closes, and that one
-which stops reading is kept, and loses no line. Tests compare each with an app that reads promptly.
-slow/stall.stet stalls real sockets for seven minutes, so it's run by hand.
+- **Planning.** The planner's trigonometry, which the proofs about holes and about overlap in a row
+  rest on, is compared with a separate measurement of random lenses. Tests also check that a plan is
+  accepted if it fits in 20,000 shots, and refused if not.
+- **Shooting.** Tests check that a panorama does finish, and the order of its retakes. They check
+  how much wobble a move sets off, and how long moves, swings and writes take. Two of them play the
+  app, and check the rules from the lines alone under random rigs, pauses, bumps and retakes.
+- **Chance.** Tests count how often bumps and card errors come, and check that a bump is as likely
+  after any length of quiet.
+- **The protocol.** Tests cover reading commands, writing replies and events, and which error and
+  advice a refusal gives. They check that everything which happens gets its event, in the right
+  order, that `rig` sets the settings that it names, and how `speed` and `advance` move the clock.
+- **Names.** Tests check that `attach` and `release` use the queues as they should, and change
+  nothing when they're refused. They check that `attach` needs an idle head, that a replaced
+  connection stops and hands its head over, and that a head is forgotten after 30 minutes alone. One
+  drops the link at random, and compares the events and frames with an unbroken run's.
+- **Connections.** Tests cover the limits on lines and on silence, a full server and a shutdown.
+  They check that an app's last lines are run after it closes, and that one which stops reading is
+  kept and loses no line, by comparing each with an app that reads promptly.
+- **The built server.** test/run.stet shoots the largest panorama over real sockets, retakes one of
+  its directions, takes it over from a client that has stopped reading, and leaves 64 busy heads
+  alone. slow/stall.stet stalls real sockets for seven minutes, so it's run by hand.
 
-Also only tested: that a panorama does finish, that a plan is accepted if it fits in 20,000 shots
-and refused if not, that `rig` sets the settings that it names, the order of retakes, how much
-wobble a move sets off, how long moves, swings and writes take, how `speed` and `advance` move the
-clock, how often bumps and card errors come, that a bump is as likely after any length of quiet,
-which error and advice a refusal gives, reading commands, writing replies and events, and the
-connections. Two tests play the app, and check the rules from the lines alone under random rigs,
-pauses, bumps and retakes. test/run.stet runs the largest panorama through the built server, retakes
-one of its directions, takes it over from a client that has stopped reading, and leaves 64 busy
-heads alone.
-
-Checked at run time: arithmetic, indexes, and that real time doesn't go back. A failure there would
-end just that head and its connection, and free its name.
+Arithmetic, indexes, and that real time doesn't go back are checked as the server runs. A failure
+there would end just that head and its connection, and free its name.
 
 ## The code
-- **Planning:** optics (what a lens sees), layout (rows and directions) and plan (shots).
-  src/proofs/ has the layout's lemmas.
-- **Simulation:** mount, camera, album (frames and their status), rig, and head, which runs them.
-  src/proofs/ has the album's lemmas.
-- **Protocol:** command (reading), report (writing), journal (numbered events), session (one head's
-  commands), simulator (a session in real time) and talk (a socket).
-- **Named heads:** roster (who holds each one) and names (attaching, and running those left alone).
+The modules are in src/, where `main` starts the server.
+
+- **Planning.** `optics` works out what a lens sees, `layout` turns that into rows and directions,
+  and `plan` numbers the shots. They count in thousandths of a degree, which `angle` defines along
+  with directions and the 0.02° tolerance.
+- **Simulation.** `head` shoots one panorama. Its function `act` decides each move and exposure, so
+  start reading there. It drives the `mount` and the `camera`, whose settings are in `rig`, and keeps
+  its frames in an `album`. Its retakes, its bumps and its spec functions are in src/head/.
+- **Commands.** `command` reads a line, `report` writes replies and events, and `units` converts
+  their angles and times. `session` runs one head's commands, and `refusal` lists the reasons why a
+  well-formed one can be refused. `journal` numbers the head's events, and `simulator` runs a session
+  in real time.
+- **Connections.** `talk` is a connection's loop. It uses `link` to read, write and close the socket,
+  and `answer` to run each request.
+- **Named heads.** `roster` records who holds each one. `names` attaches connections to them, and
+  runs those that are left alone.
+
+The lemmas for `layout` and `album` are in src/proofs/. A module's tests are in the .tests file
+beside it, and src/watcher.tests plays the app. The tests in src/main.tests and src/scenes/ run the
+whole server on a simulated network and clock, with a file for each subject.
